@@ -1,0 +1,113 @@
+// A scenario whose parts fit together, with each basin's route traced to the channel's mouth.
+// Basins and stretches are known by their positions in the scenario.
+
+import ./scenario { Basin, Hours, Name, Scenario, Stretch }
+
+pub type District {
+  pub readonly stretches: List<Stretch>,
+  pub readonly basins: List<Basin>,
+  pub readonly hours: Size,                  // the length of the forecast
+  pub readonly routes: List<Route>,          // for each basin
+  pub readonly hours_to_mouth: List<Hours>,  // from the top of each stretch
+}
+
+// The stretches that a basin's water passes, in order, and how long it takes from outlet to mouth.
+pub data Route { stretches: List<Size>, hours: Hours }
+
+pub type Problem =
+  | repeated_stretch(Text)
+  | repeated_basin(Text)
+  | unknown_stretch(Text)
+  | circular_channel(Text)
+  | uneven_forecast(basin: Text, hours: Int, expected: Int)
+  | too_much_water
+  | too_much_travel
+
+pub Problem is Shown {
+  fn text(self) -> Text {
+    match self {
+      :repeated_stretch(name) => "two stretches are named {name}"
+      :repeated_basin(name) => "two basins are named {name}"
+      :unknown_stretch(name) => "no stretch is named {name}"
+      :circular_channel(name) => "the channel runs in a circle through {name}"
+      :uneven_forecast(basin, hours, expected) => "{basin} has {hours.with_noun("hour", "hours")} of inflow, but the first basin has {expected}"
+      :too_much_water => "the storage and inflows add up to more than {Int.max_value()}"
+      :too_much_travel => "some water would arrive after hour {Int.max_value()}"
+    }
+  }
+}
+
+pub fn District.new(take scenario: Scenario) -> District {
+  Scenario { stretches, basins } = take scenario
+  hours = basins.first()?.inflow.size else 0
+  check_basins(basins, hours)
+
+  positions = positions_by_name(stretches)
+  var next = List<Size?>()
+  for stretch in stretches {
+    next.push(if stretch.into is some(name) { position_of(positions, name) } else { none })
+  }
+
+  var hours_to_mouth = List<Hours>()
+  for first in 0..stretches.size {
+    hours_to_mouth.push(trace_route(stretches, next, first, 0).hours)
+  }
+
+  var routes = List<Route>()
+  for basin in basins {
+    route = trace_route(stretches, next, position_of(positions, basin.into), basin.travel_hours)
+    if route.hours > Int.max_value() - hours { fail Problem.too_much_travel }
+    routes.push(route)
+  }
+
+  District { stretches, basins, hours, routes, hours_to_mouth }
+}
+
+// How long a basin's water takes to reach the top of a stretch on its route.
+pub fn District.travel_hours(self, basin: Size, stretch: Size) -> Int {
+  @routes[basin].hours - @hours_to_mouth[stretch]
+}
+
+// Since all the water together fits in an Int, so does any sum of volumes in a plan.
+fn check_basins(basins: [Basin], hours: Size) {
+  var names = Set<Text>(), water = 0
+  for basin in basins {
+    if names.has(basin.name) { fail Problem.repeated_basin(basin.name) }
+    names.add(basin.name)
+    if basin.inflow.size != hours {
+      fail Problem.uneven_forecast(basin.name, basin.inflow.size, hours)
+    }
+
+    water = water.checked_add(basin.storage) else fail Problem.too_much_water
+    for inflow in basin.inflow {
+      water = water.checked_add(inflow) else fail Problem.too_much_water
+    }
+  }
+}
+
+fn positions_by_name(stretches: [Stretch]) -> Map<Text, Size> {
+  var positions = Map<Text, Size>()
+  for position, stretch in stretches {
+    if positions.has(stretch.name) { fail Problem.repeated_stretch(stretch.name) }
+    positions[stretch.name] = position
+  }
+
+  positions
+}
+
+fn position_of(positions: Map<Text, Size>, name: Str) -> Size {
+  positions.get(name) else fail Problem.unknown_stretch(name)
+}
+
+// Follows the channel down from `first`, for water that takes `lead_hours` to get there.
+fn trace_route(stretches: [Stretch], next: [Size?], first: Size, lead_hours: Hours) -> Route {
+  var path = List<Size>(), hours = lead_hours, current = first
+  var is_passed = List.filled(stretches.size, false)
+  loop {
+    if is_passed[current] { fail Problem.circular_channel(stretches[current].name) }
+    is_passed[current] = true
+    path.push(current)
+    hours = hours.checked_add(stretches[current].travel_hours) else fail Problem.too_much_travel
+    current = next[current] else return Route { stretches: path, hours }
+  }
+}
