@@ -1,0 +1,69 @@
+// Plans every basin's releases over the forecast.
+//
+// The plan is made a wave at a time, and a wave is named for the hour at which it reaches the
+// mouth. Going by the hour of release would let a distant basin book a stretch hours before a
+// nearer and more urgent one could ask for it. In a wave, all who compete for the same room ask
+// together.
+
+import ./district { District }
+import ./outlook { Margin, Outlook }
+import ./scenario { Basin, Volume }
+import ./sharing { Request }
+import ./storage { Step }
+
+pub data Plan { schedules: List<Schedule> }  // in the order of the district's basins
+
+pub data Schedule { basin: Text, steps: List<Step> }  // a step for each hour
+
+pub fn plan(district: District) -> Plan {
+  outlooks = district.basins.map(basin => Outlook(basin))
+  var schedules = district.basins.map(basin => Schedule { basin: basin.name, steps: [] })
+  var first_unplanned = 0
+  while next_wave(district, first_unplanned) is some(wave) {
+    plan_wave(district, outlooks, wave, edit schedules)
+    first_unplanned = wave + 1
+  }
+
+  Plan { schedules }
+}
+
+// The first wave from `earliest` on that any basin's water can be in.
+fn next_wave(district: District, earliest: Int) -> Int? {
+  district.routes
+    .filter_map(route => {
+      wave = max(earliest, route.hours)
+      if wave - route.hours < district.hours { wave } else { none }
+    })
+    .min()
+}
+
+// The hour in which a basin releases into a wave, if that's within the forecast.
+fn release_hour(district: District, basin: Size, wave: Int) -> Size? {
+  hour = wave - district.routes[basin].hours
+  if 0 <= hour < district.hours { hour } else { none }
+}
+
+fn plan_wave(district: District, outlooks: [Outlook], wave: Int, edit schedules: List<Schedule>) {
+  var requests = List.filled(district.basins.size, Request {}), queue = List<(Margin, Size)>()
+  for index, basin in district.basins {
+    hour = release_hour(district, index, wave) else continue
+    steps = schedules[index].steps
+    requests[index] = request(basin, storage.on_hand(basin, steps))
+    queue.push((outlooks[index].margin(hour, storage.stored(basin, steps)), index))
+  }
+
+  queue.sort()
+  order = queue.map(((_, index)) => index)
+  capacities = List.filled_by(
+    district.stretches.size,
+    index => district.stretches[index].capacity_at(wave - district.hours_to_mouth[index]),
+  )
+  shares = sharing.share(capacities, district.routes, requests, order)
+  for index in order {
+    storage.record_hour(district.basins[index], edit schedules[index].steps, shares.releases[index])
+  }
+}
+
+fn request(basin: Basin, on_hand: Volume) -> Request {
+  Request { most: min(on_hand, basin.outlet_limit), excess: max(on_hand - basin.capacity, 0) }
+}

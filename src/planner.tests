@@ -1,0 +1,64 @@
+import ./samples { basin, stretch }
+import ./scenario { Scenario, Stretch }
+
+fn plan_for(take stretches: List<Stretch>, take basins: List<Basin>) -> Plan {
+  plan(District(Scenario { stretches, basins }))
+}
+
+// Each basin's releases, by the hour.
+fn Plan.releases(self) -> List<List<Volume>> {
+  @schedules.map(schedule => schedule.steps.map(step => step.release))
+}
+
+test "a basin drains as fast as its outlet and the channel allow" {
+  drained =
+    plan_for([stretch("creek", [10, 4, 10])], [basin("Ash", 20, [0, 0, 0, 0, 3], outlet_limit: 8)])
+  expect drained.releases() == [[8, 4, 8, 0, 3]]
+}
+
+test "equal basins take turns, starting with the first listed" {
+  basins = [basin("Birch", 20, [0, 0, 0, 0]), basin("Ash", 20, [0, 0, 0, 0])]
+  expect plan_for([stretch("creek")], basins).releases() == [[10, 0, 10, 0], [0, 10, 0, 10]]
+}
+
+test "a basin under the next storm goes before a fuller one that stays dry" {
+  basins = [basin("Dry", 99, [0, 0, 0]), basin("Wet", 50, [0, 0, 80])]
+  expect plan_for([stretch("creek")], basins).releases() == [[0, 0, 0], [10, 10, 10]]
+}
+
+test "each stretch is booked for the hour when the water gets there" {
+  stretches = [
+    stretch("creek", [9, 8, 7, 9], travel_hours: 2, into: "town"),
+    stretch("town", [0, 0, 0, 9, 9, 1, 9]),
+  ]
+  expect plan_for(stretches, [basin("Ash", 100, [0, 0, 0, 0], travel_hours: 1)]).releases()
+    == [[8, 7, 1, 9]]
+}
+
+test "a distant basin can't take the room that a near and urgent one will need" {
+  basins = [basin("Far", 50, [0, 0, 0, 0], travel_hours: 2), basin("Near", 100, [10, 10, 10, 10])]
+  expect plan_for([stretch("creek")], basins).releases() == [[0, 0, 10, 10], [10, 10, 10, 10]]
+}
+
+test "separate channels don't compete" {
+  basins = [basin("Ash", 50, [0]), basin("Birch", 50, [0], into: "ditch")]
+  expect plan_for([stretch("creek"), stretch("ditch", [3])], basins).releases() == [[10], [3]]
+}
+
+test "an empty district or forecast has an empty plan" {
+  expect plan_for([], []).releases() == []
+  expect plan_for([stretch("creek")], [basin("Ash", 5, [], travel_hours: each(0, Int.max_value()))])
+      .releases()
+    == [[]]
+}
+
+test "the longest journey and the largest volume are planned at once" {
+  most = Int.max_value()
+  far = Basin {
+    ..basin("Far", 0, [most - 5, 0], outlet_limit: most, travel_hours: most - 2),
+    capacity: most,
+  }
+
+  expect plan_for([stretch("creek", [most])], [far, basin("Near", 5, [0, 0])]).releases()
+    == [[most - 5, 0], [5, 0]]
+}
