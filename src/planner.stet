@@ -11,20 +11,31 @@ import ./scenario { Basin, Volume }
 import ./sharing { Request }
 import ./storage { Step }
 
-pub data Plan { schedules: List<Schedule> }  // in the order of the district's basins
+pub data Plan {
+  schedules: List<Schedule>,  // in the order of the district's basins
+  spills: List<Spill>,        // earliest first
+  floods: List<Flood>,        // earliest first
+}
 
 pub data Schedule { basin: Text, steps: List<Step> }  // a step for each hour
+
+// Water that goes over a basin's spillway in one hour.
+pub data Spill { hour: Int, basin: Text, volume: Volume }
+
+// Water beyond its capacity that spills bring to a stretch in one hour.
+pub data Flood { hour: Int, stretch: Text, volume: Volume }
 
 pub fn plan(district: District) -> Plan {
   outlooks = district.basins.map(basin => Outlook(basin))
   var schedules = district.basins.map(basin => Schedule { basin: basin.name, steps: [] })
-  var first_unplanned = 0
+  var floods = List<Flood>(), first_unplanned = 0
   while next_wave(district, first_unplanned) is some(wave) {
-    plan_wave(district, outlooks, wave, edit schedules)
+    room = plan_wave(district, outlooks, wave, edit schedules)
+    add_floods(district, wave, room, edit floods)
     first_unplanned = wave + 1
   }
 
-  Plan { schedules }
+  Plan { spills: spills_in(schedules), floods: floods.sorted_by(flood => flood.hour), schedules }
 }
 
 // The first wave from `earliest` on that any basin's water can be in.
@@ -43,7 +54,13 @@ fn release_hour(district: District, basin: Size, wave: Int) -> Size? {
   if 0 <= hour < district.hours { hour } else { none }
 }
 
-fn plan_wave(district: District, outlooks: [Outlook], wave: Int, edit schedules: List<Schedule>) {
+// Adds an hour to the schedule of each basin in the wave, and returns each stretch's room after it.
+fn plan_wave(
+  district: District,
+  outlooks: [Outlook],
+  wave: Int,
+  edit schedules: List<Schedule>,
+) -> List<Int> {
   var requests = List.filled(district.basins.size, Request {}), queue = List<(Margin, Size)>()
   for index, basin in district.basins {
     hour = release_hour(district, index, wave) else continue
@@ -62,8 +79,31 @@ fn plan_wave(district: District, outlooks: [Outlook], wave: Int, edit schedules:
   for index in order {
     storage.record_hour(district.basins[index], edit schedules[index].steps, shares.releases[index])
   }
+
+  shares.room
 }
 
 fn request(basin: Basin, on_hand: Volume) -> Request {
   Request { most: min(on_hand, basin.outlet_limit), excess: max(on_hand - basin.capacity, 0) }
+}
+
+fn add_floods(district: District, wave: Int, room: [Int], edit floods: List<Flood>) {
+  for index, stretch in district.stretches {
+    if room[index] >= 0 { continue }
+    hour = wave - district.hours_to_mouth[index]
+    floods.push(Flood { hour, stretch: stretch.name, volume: -room[index] })
+  }
+}
+
+fn spills_in(schedules: [Schedule]) -> List<Spill> {
+  var spills = List<Spill>()
+  for schedule in schedules {
+    for hour, step in schedule.steps {
+      if step.spill > 0 {
+        spills.push(Spill { hour, basin: schedule.basin, volume: step.spill })
+      }
+    }
+  }
+
+  spills.sorted_by(spill => spill.hour)
 }

@@ -62,3 +62,30 @@ test "the longest journey and the largest volume are planned at once" {
   expect plan_for([stretch("creek", [most])], [far, basin("Near", 5, [0, 0])]).releases()
     == [[most - 5, 0], [5, 0]]
 }
+
+test "spills are listed earliest first, and needn't flood the channel" {
+  basins = [
+    basin("Ash", 100, [1, 0, 5], outlet_limit: 1),
+    basin("Birch", 98, [0, 6, 1], outlet_limit: 0),
+  ]
+  wet = plan_for([stretch("creek")], basins)
+  expect wet.spills == [
+    Spill { hour: 1, basin: "Birch", volume: 4 },
+    Spill { hour: 2, basin: "Ash", volume: 3 },
+    Spill { hour: 2, basin: "Birch", volume: 1 },
+  ]
+  expect wet.floods == []
+}
+
+test "a flood is reported at each stretch that it overloads, even after the forecast ends" {
+  stretches = [stretch("town", [12]), stretch("creek", [10], travel_hours: 3, into: "town")]
+  wet = plan_for(stretches, [basin("Ash", 100, [25, 11], travel_hours: 1)])
+  expect wet.releases() == [[10, 10]]
+  expect wet.spills
+    == [Spill { hour: 0, basin: "Ash", volume: 15 }, Spill { hour: 1, basin: "Ash", volume: 1 }]
+  expect wet.floods == [
+    Flood { hour: 1, stretch: "creek", volume: 15 },
+    Flood { hour: 2, stretch: "creek", volume: 1 },
+    Flood { hour: 4, stretch: "town", volume: 13 },
+  ]
+}
