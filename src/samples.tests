@@ -1,6 +1,7 @@
 // Short ways to write a scenario in a test.
 
-import ./scenario { Basin, Capacities, Hours, Name, Stretch, Volume }
+import random
+import ./scenario { Basin, Capacities, Hours, Name, Scenario, Stretch, Volume }
 
 pub fn stretch(
   take name: Name,
@@ -21,4 +22,43 @@ pub fn basin(
   travel_hours: Hours = 0,
 ) -> Basin {
   Basin { name, capacity: 100, storage, outlet_limit, inflow, into, travel_hours }
+}
+
+// A small, crowded scenario, in which ties, empty basins, spills and floods are all common.
+pub fn random_scenario(seed: u64) -> Scenario {
+  var rng = random.new(seed), stretches = List<Stretch>(), basins = List<Basin>()
+  stretch_count = 1 + rng.below(4)
+  for index in 0..stretch_count {
+    is_mouth = index == 0 or rng.below(8) == 0
+    stretches.push(Stretch {
+      name: "s{index}",
+      capacity: random_volumes(edit rng, 1 + rng.below(8), below: 14),
+      travel_hours: rng.below(3),
+      into: if is_mouth { none } else { "s{rng.below(index)}" },
+    })
+  }
+
+  rng.shuffle(edit stretches)
+  hours = rng.below(10)
+  storm = 1 + rng.below(10)
+  for index in 0..1 + rng.below(5) {
+    capacity = rng.below(25)
+    basins.push(Basin {
+      name: "b{index}",
+      capacity,
+      storage: rng.below(capacity + 1),
+      outlet_limit: rng.below(9),
+      inflow: random_volumes(edit rng, hours, below: storm),
+      into: "s{rng.below(stretch_count)}",
+      travel_hours: if rng.below(20) == 0 { 15 } else { rng.below(3) },
+    })
+  }
+
+  Scenario { stretches, basins }
+}
+
+fn random_volumes(edit rng: random.Rng, count: Size, below: Int) -> List<Volume> {
+  var volumes = List<Volume>()
+  for _ in 0..count { volumes.push(rng.below(below)) }
+  volumes
 }

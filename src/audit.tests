@@ -1,0 +1,120 @@
+// Checks whole plans against the rules in NOTES.md. The audit follows the water down the channel by
+// name and by the clock, and knows nothing of routes or waves.
+
+import ./district { District }
+import ./planner { Flood, Plan, Spill }
+import ./samples { random_scenario }
+import ./scenario { Basin, Scenario, Stretch }
+
+data Arrival { stretch: Text, hour: Int }
+data Flow { released: Int = 0, total: Int = 0 }
+
+fn stretch_named(scenario: Scenario, name: Str) -> Stretch {
+  scenario.stretches.first_where(stretch => stretch.name == name) else panic("it's in the scenario")
+}
+
+fn capacity(scenario: Scenario, arrival: Arrival) -> Int {
+  capacities = stretch_named(scenario, arrival.stretch).capacity
+  capacities.get(arrival.hour) else capacities[capacities.size - 1]
+}
+
+// Where the water that leaves a basin in some hour goes, and when.
+fn journey(scenario: Scenario, basin: Basin, hour: Int) -> List<Arrival> {
+  var arrivals: List<Arrival> = [Arrival { stretch: basin.into, hour: hour + basin.travel_hours }]
+  loop {
+    last = arrivals[arrivals.size - 1]
+    stretch = stretch_named(scenario, last.stretch)
+    next = stretch.into else return arrivals
+    arrivals.push(Arrival { stretch: next, hour: last.hour + stretch.travel_hours })
+  }
+}
+
+fn flows_in(scenario: Scenario, plan: Plan) -> Map<Arrival, Flow> {
+  var flows = Map<Arrival, Flow>()
+  for index, basin in scenario.basins {
+    for hour, step in plan.schedules[index].steps {
+      for arrival in journey(scenario, basin, hour) {
+        edit flow = flows.get_or_insert(arrival, Flow {})
+        flow.released += step.release
+        flow.total += step.release + step.spill
+      }
+    }
+  }
+
+  flows
+}
+
+fn audit_basins(scenario: Scenario, plan: Plan) {
+  expect plan.schedules.map(schedule => schedule.basin)
+    == scenario.basins.map(basin => Text(basin.name))
+  var spills = List<Spill>()
+  for index, basin in scenario.basins {
+    steps = plan.schedules[index].steps
+    expect steps.map(step => step.inflow) == basin.inflow
+    var level: Int = basin.storage
+    for hour, step in steps {
+      level += step.inflow - step.release - step.spill
+      expect step.storage == level and 0 <= level <= basin.capacity
+      expect step.release <= basin.outlet_limit
+      if step.spill > 0 {
+        expect level == basin.capacity
+        spills.push(Spill { hour, basin: basin.name, volume: step.spill })
+      }
+    }
+  }
+
+  expect plan.spills == spills.sorted_by(spill => spill.hour)
+}
+
+fn audit_channel(scenario: Scenario, plan: Plan) {
+  flows = flows_in(scenario, plan)
+  var floods = List<Flood>()
+  for arrival, flow in flows {
+    expect flow.released <= capacity(scenario, arrival)
+    volume = flow.total - capacity(scenario, arrival)
+    if volume > 0 {
+      floods.push(Flood { hour: arrival.hour, stretch: arrival.stretch, volume })
+    }
+  }
+
+  expect plan.floods.size == floods.size and floods.all(flood => plan.floods.has(flood))
+  expect plan.floods.map(flood => flood.hour).is_sorted()
+
+  for index, basin in scenario.basins {
+    for hour, step in plan.schedules[index].steps {
+      rooms = journey(scenario, basin, hour).map(arrival => {
+        capacity(scenario, arrival) - (flows.get(arrival) else panic("all were added")).total
+      })
+
+      if step.release > 0 and rooms.any(room => room < 0) { expect step.storage == basin.capacity }
+      if step.storage + step.spill > 0 and step.release < basin.outlet_limit {
+        expect rooms.any(room => room <= 0)
+      }
+    }
+  }
+}
+
+fn audited_plan(scenario: Scenario) -> Plan {
+  plan = planner.plan(District(scenario))
+  audit_basins(scenario, plan)
+  audit_channel(scenario, plan)
+  plan
+}
+
+test "any plan keeps the rules" (seed: u64) { _ = audited_plan(random_scenario(seed)) }
+
+test "calm, spilling and flooding plans all keep the rules" {
+  var calm = 0, spilling = 0, flooding = 0
+  for seed in 0..1000 {
+    plan = audited_plan(random_scenario(u64(seed)))
+    if plan.floods.size > 0 {
+      flooding += 1
+    } else if plan.spills.size > 0 {
+      spilling += 1
+    } else {
+      calm += 1
+    }
+  }
+
+  expect calm > 50 and spilling > 50 and flooding > 50
+}
