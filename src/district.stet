@@ -1,7 +1,7 @@
 // A scenario whose parts fit together, with each basin's route traced to the channel's mouth.
 // Basins and stretches are known by their positions in the scenario.
 
-import ./scenario { Basin, Hours, Name, Scenario, Stretch }
+import ./scenario { Basin, Hours, Name, Scenario, Stretch, Volume }
 
 pub type District {
   pub readonly stretches: List<Stretch>,
@@ -66,6 +66,19 @@ pub fn District.new(take scenario: Scenario) -> District {
 // How long a basin's water takes to reach the top of a stretch on its route.
 pub fn District.travel_hours(self, basin: Size, stretch: Size) -> Int {
   @routes[basin].hours - @hours_to_mouth[stretch]
+}
+
+// For each hour, the capacity of the narrowest stretch that a basin's release would meet.
+pub fn District.clearances(self, basin: Size) -> List<Volume> {
+  List.filled_by(@hours, hour => {
+    var narrowest: Volume = Int.max_value()
+    for stretch in @routes[basin].stretches {
+      arrival = hour + @travel_hours(basin, stretch)
+      narrowest = min(narrowest, @stretches[stretch].capacity_at(arrival))
+    }
+
+    narrowest
+  })
 }
 
 // Since all the water together fits in an Int, so does any sum of volumes in a plan.

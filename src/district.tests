@@ -63,3 +63,11 @@ test "totals that an Int can't hold are refused" {
     [basin("Ash", 0, [0], travel_hours: each(most - 1, most))],
   ) fails :too_much_travel
 }
+
+test "a clearance is the narrowest capacity on the way, each at its hour of arrival" {
+  valley = district(
+    [stretch("creek", [0, 5, 9], travel_hours: 1, into: "town"), stretch("town", [0, 0, 8, 2, 20])],
+    [basin("Ash", 0, [0, 0, 0], travel_hours: 1)],
+  )
+  expect valley.clearances(0) == [5, 2, 9]
+}

@@ -7,7 +7,7 @@
 
 import ./district { District }
 import ./outlook { Margin, Outlook }
-import ./scenario { Basin, Volume }
+import ./scenario { Volume }
 import ./sharing { Request }
 import ./storage { Step }
 
@@ -26,7 +26,10 @@ pub data Spill { hour: Int, basin: Text, volume: Volume }
 pub data Flood { hour: Int, stretch: Text, volume: Volume }
 
 pub fn plan(district: District) -> Plan {
-  outlooks = district.basins.map(basin => Outlook(basin))
+  outlooks = List.filled_by(
+    district.basins.size,
+    index => Outlook(district.basins[index], district.clearances(index)),
+  )
   var schedules = district.basins.map(basin => Schedule { basin: basin.name, steps: [] })
   var floods = List<Flood>(), first_unplanned = 0
   while next_wave(district, first_unplanned) is some(wave) {
@@ -65,7 +68,7 @@ fn plan_wave(
   for index, basin in district.basins {
     hour = release_hour(district, index, wave) else continue
     steps = schedules[index].steps
-    requests[index] = request(basin, storage.on_hand(basin, steps))
+    requests[index] = outlooks[index].request(hour, storage.on_hand(basin, steps))
     queue.push((outlooks[index].margin(hour, storage.stored(basin, steps)), index))
   }
 
@@ -81,10 +84,6 @@ fn plan_wave(
   }
 
   shares.room
-}
-
-fn request(basin: Basin, on_hand: Volume) -> Request {
-  Request { most: min(on_hand, basin.outlet_limit), excess: max(on_hand - basin.capacity, 0) }
 }
 
 fn add_floods(district: District, wave: Int, room: [Int], edit floods: List<Flood>) {

@@ -1,5 +1,5 @@
 import ./samples { basin, stretch }
-import ./scenario { Scenario, Stretch }
+import ./scenario { Basin, Scenario, Stretch }
 
 fn plan_for(take stretches: List<Stretch>, take basins: List<Basin>) -> Plan {
   plan(District(Scenario { stretches, basins }))
@@ -88,4 +88,22 @@ test "a flood is reported at each stretch that it overloads, even after the fore
     Flood { hour: 2, stretch: "creek", volume: 1 },
     Flood { hour: 4, stretch: "town", volume: 13 },
   ]
+}
+
+test "a basin with a small outlet starts early enough, though another would overflow sooner" {
+  basins = [basin("Quick", 100, [0, 0, 5, 0]), basin("Slow", 100, [0, 0, 0, 8], outlet_limit: 2)]
+  drained = plan_for([stretch("creek")], basins)
+  expect drained.releases() == [[8, 8, 8, 8], [2, 2, 2, 2]]
+  expect drained.spills == []
+}
+
+test "the most urgent basin takes only what it needs while another has a storm to make room for" {
+  basins = [
+    basin("Ash", 100, [0, 1, 0]),
+    basin("Birch", 100, [0, 0, 14]),
+    basin("Cedar", 100, [0, 0, 15]),
+  ]
+  drained = plan_for([stretch("creek")], basins)
+  expect drained.releases() == [[1, 0, 0], [0, 10, 4], [9, 0, 6]]
+  expect drained.spills == []
 }

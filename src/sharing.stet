@@ -4,10 +4,12 @@
 import ./district { Route }
 import ./scenario { Volume }
 
-// What one basin asks of a wave.
+// What one basin asks of a wave. These are totals for the hour, and aren't added together.
 pub data Request {
-  most: Volume = 0,    // all that it could release
-  excess: Volume = 0,  // what it will spill unless that's released
+  excess: Volume = 0,     // what it will spill now unless that's released
+  due: Volume = 0,        // what it will spill sooner or later unless that's released now
+  for_storm: Volume = 0,  // what it has to release at some time, to hold the rest of the forecast
+  most: Volume = 0,       // all that it can release, which limits the other three
 }
 
 pub data Shares {
@@ -30,6 +32,9 @@ pub fn share(capacities: [Volume], routes: [Route], requests: [Request], order: 
     book(edit shares.room, routes[basin], max(request.excess - shares.releases[basin], 0))
   }
 
+  // Serving the most urgent basin in full would spend room on water that it could safely keep.
+  shares.serve(routes, order, requests.map(request => min(request.due, request.most)))
+  shares.serve(routes, order, requests.map(request => min(request.for_storm, request.most)))
   shares.serve(routes, order, requests.map(request => request.most))
   shares
 }

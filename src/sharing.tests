@@ -30,3 +30,9 @@ test "an excess that doesn't fit overloads the channel, and holds the other basi
   expect share([20, 20, 10], fork, requests, [0, 1])
     == Shares { releases: [10, 0], room: [6, 20, -4] }
 }
+
+test "each kind of need is met for every basin before the next kind" {
+  requests = [Request { due: 1, for_storm: 4, most: 9 }, Request { due: 2, for_storm: 3, most: 9 }]
+  granted = [1, 3, 5, 7, 9].map(room => share([9, 9, room], fork, requests, [0, 1]).releases)
+  expect granted == [[1, 0], [1, 2], [3, 2], [4, 3], [6, 3]]
+}
