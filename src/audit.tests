@@ -8,6 +8,7 @@ import ./scenario { Basin, Scenario, Stretch }
 
 data Arrival { stretch: Text, hour: Int }
 data Flow { released: Int = 0, total: Int = 0 }
+type Rank = (Int, Int, Int, Int, Int)
 
 fn stretch_named(scenario: Scenario, name: Str) -> Stretch {
   scenario.stretches.first_where(stretch => stretch.name == name) else panic("it's in the scenario")
@@ -94,10 +95,86 @@ fn audit_channel(scenario: Scenario, plan: Plan) {
   }
 }
 
+// What a basin that holds `level` at the start of `hour` spills in each hour from then on, with its
+// gate shut, or else open and with the channel to itself.
+fn spills_alone(
+  scenario: Scenario,
+  basin: Basin,
+  hour: Int,
+  level: Int,
+  is_open: Bool,
+) -> List<Int> {
+  var spills = List<Int>(), water = level
+  for later in hour..basin.inflow.size {
+    var gate: Int = if is_open { basin.outlet_limit } else { 0 }
+    for arrival in journey(scenario, basin, later) { gate = min(gate, capacity(scenario, arrival)) }
+    water = max(water + basin.inflow[later] - gate, 0)
+    spills.push(max(water - basin.capacity, 0))
+    water = min(water, basin.capacity)
+  }
+
+  spills
+}
+
+// The place in line of the nth unit that a basin releases in some hour. The least goes first.
+fn rank(scenario: Scenario, plan: Plan, index: Size, hour: Int, nth: Int) -> Rank {
+  basin = scenario.basins[index]
+  before: Int = if hour == 0 {
+    basin.storage
+  } else {
+    plan.schedules[index].steps[hour - 1].storage
+  }
+
+  if_kept = before + basin.inflow[hour] - nth + 1
+  need = if if_kept > basin.capacity {
+    0
+  } else if spills_alone(scenario, basin, hour + 1, if_kept, true)
+      != spills_alone(scenario, basin, hour + 1, if_kept - 1, true) {
+    1
+  } else if spills_alone(scenario, basin, hour + 1, if_kept, false).sum() > 0 {
+    2
+  } else {
+    3
+  }
+
+  hours_left =
+    spills_alone(scenario, basin, hour, before, false).find_where(spill => spill > 0) else 999
+  (need, hours_left, basin.capacity - before - basin.inflow[hour..].sum(), index, nth)
+}
+
+// A basin that's held back has a full stretch below it, in which all releases were more urgent.
+fn audit_fairness(scenario: Scenario, plan: Plan) {
+  flows = flows_in(scenario, plan)
+  var ranks = Map<Arrival, List<Rank>>()
+  for index, basin in scenario.basins {
+    for hour, step in plan.schedules[index].steps {
+      if step.release == 0 { continue }
+      last_unit = rank(scenario, plan, index, hour, step.release)
+      for arrival in journey(scenario, basin, hour) {
+        ranks.get_or_insert(arrival, []).push(last_unit)
+      }
+    }
+  }
+
+  for index, basin in scenario.basins {
+    for hour, step in plan.schedules[index].steps {
+      if step.storage + step.spill == 0 or step.release == basin.outlet_limit { continue }
+      refused = rank(scenario, plan, index, hour, step.release + 1)
+      expect journey(scenario, basin, hour).any(arrival => {
+        flow = flows.get(arrival) else panic("all were added")
+        taken = if step.spill > 0 { flow.released } else { flow.total }
+        taken >= capacity(scenario, arrival)
+          and (ranks.get(arrival) else []).all(granted => granted < refused)
+      })
+    }
+  }
+}
+
 fn audited_plan(scenario: Scenario) -> Plan {
   plan = planner.plan(District(scenario))
   audit_basins(scenario, plan)
   audit_channel(scenario, plan)
+  audit_fairness(scenario, plan)
   plan
 }
 
