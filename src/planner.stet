@@ -5,6 +5,7 @@
 // nearer and more urgent one could ask for it. In a wave, all who compete for the same room ask
 // together.
 
+import json { Json }
 import ./district { District }
 import ./outlook { Margin, Outlook }
 import ./scenario { Volume }
@@ -24,6 +25,8 @@ pub data Spill { hour: Int, basin: Text, volume: Volume }
 
 // Water beyond its capacity that spills bring to a stretch in one hour.
 pub data Flood { hour: Int, stretch: Text, volume: Volume }
+
+pub Plan is Json
 
 pub fn plan(district: District) -> Plan {
   outlooks = List.filled_by(
