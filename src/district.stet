@@ -10,9 +10,17 @@ pub type District {
   pub readonly routes: List<Route>,          // for each basin
   pub readonly hours_to_mouth: List<Hours>,  // from the top of each stretch
 }
+  claim @routes.size == @basins.size and @hours_to_mouth.size == @stretches.size
+  claim every basin in @basins { basin.inflow.size == @hours }
+  claim every route in @routes { route.is_within(@stretches.size) }
 
 // The stretches that a basin's water passes, in order, and how long it takes from outlet to mouth.
 pub data Route { stretches: List<Size>, hours: Hours }
+
+// Whether a route is within a channel of `size` stretches, and passes none of them twice.
+pub spec fn Route.is_within(self, size: Int) -> Bool {
+  every at, stretch in @stretches { stretch < size and not @stretches[..at].has(stretch) }
+}
 
 pub type Problem =
   | repeated_stretch(Text)
@@ -83,6 +91,10 @@ pub fn District.clearances(self, basin: Size) -> List<Volume> {
 
 // Since all the water together fits in an Int, so does any sum of volumes in a plan.
 fn check_basins(basins: [Basin], hours: Size) {
+  claim if succeeds {
+    every basin in basins { basin.inflow.size == hours }
+  }
+
   var names = Set<Text>(), water = 0
   for basin in basins {
     if names.has(basin.name) { fail Problem.repeated_basin(basin.name) }
@@ -114,9 +126,16 @@ fn position_of(positions: Map<Text, Size>, name: Str) -> Size {
 
 // Follows the channel down from `first`, for water that takes `lead_hours` to get there.
 fn trace_route(stretches: [Stretch], next: [Size?], first: Size, lead_hours: Hours) -> Route {
+  claim if succeeds { result.is_within(stretches.size) }
+
   var path = List<Size>(), hours = lead_hours, current = first
   var is_passed = List.filled(stretches.size, false)
   loop {
+    invariant is_passed.size == stretches.size
+    invariant every at, stretch in path {
+      stretch < stretches.size and is_passed[stretch] and not path[..at].has(stretch)
+    }
+
     if is_passed[current] { fail Problem.circular_channel(stretches[current].name) }
     is_passed[current] = true
     path.push(current)

@@ -67,26 +67,73 @@ fn plan_wave(
   wave: Int,
   edit schedules: List<Schedule>,
 ) -> List<Int> {
-  var requests = List.filled(district.basins.size, Request {}), queue = List<(Margin, Size)>()
+  requests = requests_in(district, outlooks, schedules, wave)
+  order = by_urgency(district, outlooks, schedules, wave)
+  shares = sharing.share(capacities_in(district, wave), district.routes, requests, order)
+  record_wave(district, wave, shares.releases, edit schedules)
+  shares.room
+}
+
+// A basin that isn't in the wave asks for nothing.
+fn requests_in(
+  district: District,
+  outlooks: [Outlook],
+  schedules: [Schedule],
+  wave: Int,
+) -> List<Request> {
+  claim result.size == district.basins.size
+  claim every index, request in result {
+    request.most == 0 or release_hour(district, index, wave) is not none
+  }
+
+  List.filled_by(district.basins.size, index => {
+    hour = release_hour(district, index, wave) else return Request {}
+    outlooks[index].request(hour, storage.on_hand(district.basins[index], schedules[index].steps))
+  })
+}
+
+// The basins in a wave, starting with the closest to overflowing. A tie goes to the first listed.
+fn by_urgency(
+  district: District,
+  outlooks: [Outlook],
+  schedules: [Schedule],
+  wave: Int,
+) -> List<Size> {
+  claim every index in result { index < district.basins.size }
+  claim every index in 0..district.basins.size {
+    release_hour(district, index, wave) is none or result.has(index)
+  }
+
+  var queue = List<(Margin, Size)>()
   for index, basin in district.basins {
+    invariant every entry in queue { entry.1 < index }
+    invariant every done in 0..index {
+      release_hour(district, done, wave) is none or any entry in queue { entry.1 == done }
+    }
+
     hour = release_hour(district, index, wave) else continue
-    steps = schedules[index].steps
-    requests[index] = outlooks[index].request(hour, storage.on_hand(basin, steps))
-    queue.push((outlooks[index].margin(hour, storage.stored(basin, steps)), index))
+    queue.push((outlooks[index].margin(hour, storage.stored(basin, schedules[index].steps)), index))
   }
 
   queue.sort()
-  order = queue.map(((_, index)) => index)
-  capacities = List.filled_by(
+  queue.map(((_, index)) => index)
+}
+
+// Each stretch's capacity in the hour when a wave arrives there.
+fn capacities_in(district: District, wave: Int) -> List<Volume> {
+  claim result.size == district.stretches.size
+
+  List.filled_by(
     district.stretches.size,
     index => district.stretches[index].capacity_at(wave - district.hours_to_mouth[index]),
   )
-  shares = sharing.share(capacities, district.routes, requests, order)
-  for index in order {
-    storage.record_hour(district.basins[index], edit schedules[index].steps, shares.releases[index])
-  }
+}
 
-  shares.room
+fn record_wave(district: District, wave: Int, releases: [Volume], edit schedules: List<Schedule>) {
+  for index, basin in district.basins {
+    if release_hour(district, index, wave) is none { continue }
+    storage.record_hour(basin, edit schedules[index].steps, releases[index])
+  }
 }
 
 fn add_floods(district: District, wave: Int, room: [Int], edit floods: List<Flood>) {

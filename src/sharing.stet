@@ -20,6 +20,29 @@ pub data Shares {
 // `order` lists the basins from the most urgent to the least. `routes` and `requests` have an item
 // for each basin, and `capacities` one for each stretch.
 pub fn share(capacities: [Volume], routes: [Route], requests: [Request], order: [Size]) -> Shares {
+  proved require routes.size == requests.size, every basin in order { basin < routes.size }
+  proved require every route in routes { route.is_within(capacities.size) }
+  proved require every basin, request in requests { request.most == 0 or order.has(basin) }
+  claim result.releases.size == requests.size and result.room.size == capacities.size
+  claim every basin, request in requests { result.releases[basin] <= request.most }
+  claim every stretch, capacity in capacities { load(routes, result.releases, stretch) <= capacity }
+  claim every stretch, capacity in capacities {
+    result.room[stretch]
+      == capacity
+        - load(routes, result.releases, stretch)
+        - load(routes, spills(requests, result.releases), stretch)
+  }
+
+  claim every basin, request in requests {
+    if result.releases[basin] > request.excess {
+      every stretch in routes[basin].stretches { result.room[stretch] >= 0 }
+    }
+  }
+
+  claim every basin, request in requests {
+    result.releases[basin] == request.most or is_blocked(result.room, routes[basin])
+  }
+
   var shares = Shares {
     releases: List.filled(requests.size, 0),
     room: capacities.map(capacity => Int(capacity)),
@@ -28,20 +51,66 @@ pub fn share(capacities: [Volume], routes: [Route], requests: [Request], order: 
   // Excess water comes down the channel whether or not it's granted. So it goes first, and what's
   // spilled of it is booked before any water that could wait.
   shares.serve(routes, order, requests.map(request => min(request.excess, request.most)))
-  for basin, request in requests {
-    book(edit shares.room, routes[basin], max(request.excess - shares.releases[basin], 0))
-  }
+  spec relieved = shares
+  shares.book_spills(routes, requests)
+  spec booked = shares
 
   // Serving the most urgent basin in full would spend room on water that it could safely keep.
   shares.serve(routes, order, requests.map(request => min(request.due, request.most)))
   shares.serve(routes, order, requests.map(request => min(request.for_storm, request.most)))
   shares.serve(routes, order, requests.map(request => request.most))
+  prove every basin, request in requests {
+    if relieved.releases[basin] < request.excess {
+      relieved.releases[basin] == request.most or is_blocked(booked.room, routes[basin])
+    }
+  }
+
+  prove every basin, request in requests {
+    if relieved.releases[basin] < request.excess {
+      shares.releases[basin] == relieved.releases[basin]
+    }
+  }
+
+  prove spills(requests, shares.releases) == spills(requests, relieved.releases)
   shares
+}
+
+fn Shares.book_spills(edit self, routes: [Route], requests: [Request]) {
+  proved require routes.size == requests.size and routes.size == @releases.size
+  proved require every route in routes { route.is_within(@room.size) }
+  claim @releases == old @releases and @room.size == (old @room).size
+  claim every stretch, room in @room {
+    room == (old @room)[stretch] - load(routes, spills(requests, @releases), stretch)
+      and room <= (old @room)[stretch]
+  }
+
+  for basin, request in requests {
+    invariant @room.size == (old @room).size
+    invariant every stretch, room in @room {
+      room == (old @room)[stretch] - load(routes[..basin], spills(requests, @releases), stretch)
+        and room <= (old @room)[stretch]
+    }
+
+    book(edit @room, routes[basin], max(request.excess - @releases[basin], 0))
+  }
 }
 
 // Takes the basins in order, and raises each one's release as far toward its goal as there's room.
 fn Shares.serve(edit self, routes: [Route], order: [Size], goals: [Volume]) {
-  for basin in order {
+  proved require routes.size == goals.size and routes.size == @releases.size
+  proved require every basin in order { basin < routes.size }
+  proved require every route in routes { route.is_within(@room.size) }
+  claim is_served(old self, self, routes, goals)
+  claim every basin in order {
+    @releases[basin] >= goals[basin] or is_blocked(@room, routes[basin])
+  }
+
+  for at, basin in order {
+    invariant is_served(old self, self, routes, goals)
+    invariant every done in order[..at] {
+      @releases[done] >= goals[done] or is_blocked(@room, routes[done])
+    }
+
     extra = room_for(@room, routes[basin], goals[basin] - @releases[basin])
     book(edit @room, routes[basin], extra)
     @releases[basin] += extra
@@ -50,6 +119,11 @@ fn Shares.serve(edit self, routes: [Route], order: [Size], goals: [Volume]) {
 
 // How much of `wanted` fits in every stretch of the route.
 fn room_for(room: [Int], route: Route, wanted: Int) -> Volume {
+  proved require route.is_within(room.size)
+  claim result <= max(wanted, 0)
+  claim every stretch in route.stretches { result <= max(room[stretch], 0) }
+  claim result >= wanted or any stretch in route.stretches { room[stretch] <= result }
+
   var fits = wanted
   for stretch in route.stretches {
     if fits <= 0 { break }
@@ -60,6 +134,44 @@ fn room_for(room: [Int], route: Route, wanted: Int) -> Volume {
 }
 
 fn book(edit room: List<Int>, route: Route, volume: Volume) {
+  proved require route.is_within(room.size)
+  claim room.size == (old room).size
+  claim every stretch, left in room {
+    left == (old room)[stretch] - if route.stretches.has(stretch) { volume } else { 0 }
+  }
+
   if volume == 0 { return }
   for stretch in route.stretches { room[stretch] -= volume }
+}
+
+// The total that reaches a stretch when each basin lets out its item of `volumes`.
+pub spec fn load(routes: [Route], volumes: [Int], stretch: Int) -> Int {
+  range_list(0, routes.size)
+    .sum(basin => if routes[basin].stretches.has(stretch) { volumes.get(basin) else 0 } else { 0 })
+}
+
+pub spec fn spills(requests: [Request], releases: [Int]) -> [Int] {
+  range_list(0, requests.size)
+    .map(basin => max(requests[basin].excess - (releases.get(basin) else 0), 0))
+}
+
+pub spec fn is_blocked(room: [Int], route: Route) -> Bool {
+  any stretch in route.stretches { stretch < room.size and room[stretch] <= 0 }
+}
+
+// What serving does: it turns room that exists into releases, and passes no goal.
+spec fn is_served(before: Shares, after: Shares, routes: [Route], goals: [Int]) -> Bool {
+  after.room.size == before.room.size
+    and after.releases.size == routes.size
+    and before.releases.size == routes.size
+    and goals.size == routes.size
+    and every stretch, room in before.room {
+      min(room, 0) <= after.room[stretch] <= room
+        and after.room[stretch] + load(routes, after.releases, stretch)
+          == room + load(routes, before.releases, stretch)
+    }
+    and every basin, release in before.releases {
+      release <= after.releases[basin] <= max(release, goals[basin])
+        and (after.releases[basin] == release or not is_blocked(before.room, routes[basin]))
+    }
 }
