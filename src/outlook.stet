@@ -4,8 +4,8 @@ import ./scenario { Basin, Volume }
 import ./sharing { Request }
 
 pub type Outlook {
-  capacity: Volume,
-  outlet_limit: Volume,
+  pub readonly capacity: Volume,
+  pub readonly outlet_limit: Volume,
   inflow_before: List<Volume>,  // the total before each hour, and then the whole forecast's
   safe_levels: List<Volume>,  // for the end of each hour: any more is sure to add to a later spill
 }
@@ -22,6 +22,8 @@ const unlimited = Int.max_value()
 
 // `clearances` has the most that the channel could take from the basin in each hour.
 pub fn Outlook.new(basin: Basin, clearances: [Volume]) -> Outlook {
+  claim result.capacity == basin.capacity and result.outlet_limit == basin.outlet_limit
+
   var inflow_before: List<Volume> = [0], total: Volume = 0
   for inflow in basin.inflow {
     total += inflow

@@ -5,11 +5,14 @@
 // nearer and more urgent one could ask for it. In a wave, all who compete for the same room ask
 // together.
 
+part proofs/planner
+
 import json { Json }
 import ./district { District }
 import ./outlook { Margin, Outlook }
+import ./rules
 import ./scenario { Volume }
-import ./sharing { Request }
+import ./sharing { Request, Shares }
 import ./storage { Step }
 
 pub data Plan {
@@ -29,6 +32,18 @@ pub data Flood { hour: Int, stretch: Text, volume: Volume }
 pub Plan is Json
 
 pub fn plan(district: District) -> Plan {
+  claim result.schedules.size == district.basins.size
+  claim every index, basin in district.basins {
+    schedule = result.schedules[index]
+    schedule.basin == basin.name
+      and schedule.steps.size == district.hours
+      and storage.is_sound(basin, schedule.steps)
+  }
+
+  claim rules.releases_fit(district, result.schedules)
+  claim rules.floods_are_not_fed(district, result.schedules)
+  claim rules.no_room_is_wasted(district, result.schedules)
+
   outlooks = List.filled_by(
     district.basins.size,
     index => Outlook(district.basins[index], district.clearances(index)),
@@ -36,6 +51,11 @@ pub fn plan(district: District) -> Plan {
   var schedules = district.basins.map(basin => Schedule { basin: basin.name, steps: [] })
   var floods = List<Flood>(), first_unplanned = 0
   while next_wave(district, first_unplanned) is some(wave) {
+    invariant is_planned_until(district, schedules, first_unplanned)
+    invariant rules.releases_fit(district, schedules)
+    invariant rules.floods_are_not_fed(district, schedules)
+    invariant rules.no_room_is_wasted(district, schedules)
+
     room = plan_wave(district, outlooks, wave, edit schedules)
     add_floods(district, wave, room, edit floods)
     first_unplanned = wave + 1
@@ -46,6 +66,11 @@ pub fn plan(district: District) -> Plan {
 
 // The first wave from `earliest` on that any basin's water can be in.
 fn next_wave(district: District, earliest: Int) -> Int? {
+  claim every basin in 0..district.basins.size {
+    hours_before(district, basin, earliest)
+      == if result is some(wave) { hours_before(district, basin, wave) } else { district.hours }
+  }
+
   district.routes
     .filter_map(route => {
       wave = max(earliest, route.hours)
@@ -67,10 +92,28 @@ fn plan_wave(
   wave: Int,
   edit schedules: List<Schedule>,
 ) -> List<Int> {
+  proved require is_planned_until(district, schedules, wave) and match_basins(district, outlooks)
+  proved require rules.releases_fit(district, schedules)
+  proved require rules.floods_are_not_fed(district, schedules)
+  proved require rules.no_room_is_wasted(district, schedules)
+  claim is_planned_until(district, schedules, wave + 1)
+  claim leaves_room(district, old schedules, schedules, wave, result)
+  claim rules.releases_fit(district, schedules)
+  claim rules.floods_are_not_fed(district, schedules)
+  claim rules.no_room_is_wasted(district, schedules)
+
   requests = requests_in(district, outlooks, schedules, wave)
   order = by_urgency(district, outlooks, schedules, wave)
   shares = sharing.share(capacities_in(district, wave), district.routes, requests, order)
   record_wave(district, wave, shares.releases, edit schedules)
+  proof wave_fills(
+    district,
+    old schedules,
+    schedules,
+    wave,
+    shares,
+    sharing.spills(requests, shares.releases),
+  )
   shares.room
 }
 
@@ -81,9 +124,10 @@ fn requests_in(
   schedules: [Schedule],
   wave: Int,
 ) -> List<Request> {
+  proved require is_planned_until(district, schedules, wave) and match_basins(district, outlooks)
   claim result.size == district.basins.size
   claim every index, request in result {
-    request.most == 0 or release_hour(district, index, wave) is not none
+    is_true_request(district, index, schedules[index].steps, wave, request)
   }
 
   List.filled_by(district.basins.size, index => {
@@ -101,14 +145,14 @@ fn by_urgency(
 ) -> List<Size> {
   claim every index in result { index < district.basins.size }
   claim every index in 0..district.basins.size {
-    release_hour(district, index, wave) is none or result.has(index)
+    not is_in_wave(district, index, wave) or result.has(index)
   }
 
   var queue = List<(Margin, Size)>()
   for index, basin in district.basins {
     invariant every entry in queue { entry.1 < index }
     invariant every done in 0..index {
-      release_hour(district, done, wave) is none or any entry in queue { entry.1 == done }
+      not is_in_wave(district, done, wave) or any entry in queue { entry.1 == done }
     }
 
     hour = release_hour(district, index, wave) else continue
@@ -122,6 +166,9 @@ fn by_urgency(
 // Each stretch's capacity in the hour when a wave arrives there.
 fn capacities_in(district: District, wave: Int) -> List<Volume> {
   claim result.size == district.stretches.size
+  claim every index, capacity in result {
+    capacity == rules.capacity(district, index, wave - district.hours_to_mouth[index])
+  }
 
   List.filled_by(
     district.stretches.size,
@@ -130,7 +177,20 @@ fn capacities_in(district: District, wave: Int) -> List<Volume> {
 }
 
 fn record_wave(district: District, wave: Int, releases: [Volume], edit schedules: List<Schedule>) {
+  proved require is_planned_until(district, schedules, wave) and releases.size == schedules.size
+  proved require every index, release in releases {
+    release == 0 or is_in_wave(district, index, wave)
+  }
+
+  claim adds_wave(district, old schedules, schedules, wave, releases)
+
   for index, basin in district.basins {
+    invariant schedules.size == district.basins.size
+    invariant every later in index..schedules.size { schedules[later] == (old schedules)[later] }
+    invariant every done in 0..index {
+      adds_step(district, done, (old schedules)[done], schedules[done], wave, releases[done])
+    }
+
     if release_hour(district, index, wave) is none { continue }
     storage.record_hour(basin, edit schedules[index].steps, releases[index])
   }
