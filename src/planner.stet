@@ -43,6 +43,8 @@ pub fn plan(district: District) -> Plan {
   claim rules.releases_fit(district, result.schedules)
   claim rules.floods_are_not_fed(district, result.schedules)
   claim rules.no_room_is_wasted(district, result.schedules)
+  claim rules.lists_spills(result.schedules, result.spills)
+  claim rules.lists_floods(district, result.schedules, result.floods)
 
   outlooks = List.filled_by(
     district.basins.size,
@@ -55,6 +57,7 @@ pub fn plan(district: District) -> Plan {
     invariant rules.releases_fit(district, schedules)
     invariant rules.floods_are_not_fed(district, schedules)
     invariant rules.no_room_is_wasted(district, schedules)
+    invariant rules.lists_floods(district, schedules, floods)
 
     room = plan_wave(district, outlooks, wave, edit schedules)
     add_floods(district, wave, room, edit floods)
@@ -197,7 +200,12 @@ fn record_wave(district: District, wave: Int, releases: [Volume], edit schedules
 }
 
 fn add_floods(district: District, wave: Int, room: [Int], edit floods: List<Flood>) {
+  proved require room.size == district.stretches.size
+  claim adds_floods(district, wave, room, old floods, floods)
+
   for index, stretch in district.stretches {
+    invariant adds_floods(district, wave, room[..index], old floods, floods)
+
     if room[index] >= 0 { continue }
     hour = wave - district.hours_to_mouth[index]
     floods.push(Flood { hour, stretch: stretch.name, volume: -room[index] })
@@ -205,9 +213,21 @@ fn add_floods(district: District, wave: Int, room: [Int], edit floods: List<Floo
 }
 
 fn spills_in(schedules: [Schedule]) -> List<Spill> {
+  claim rules.lists_spills(schedules, result)
+
   var spills = List<Spill>()
-  for schedule in schedules {
+  for index, schedule in schedules {
+    invariant rules.lists_spills(schedules[..index], spills)
+
+    spec earlier = spills
     for hour, step in schedule.steps {
+      invariant earlier.is_prefix_of(spills)
+      invariant every spill in spills[earlier.size..] { rules.is_spill_of(schedule, spill) }
+      invariant every done in 0..hour {
+        schedule.steps[done].spill == 0
+          or any spill in spills { spill.hour == done and rules.is_spill_of(schedule, spill) }
+      }
+
       if step.spill > 0 {
         spills.push(Spill { hour, basin: schedule.basin, volume: step.spill })
       }

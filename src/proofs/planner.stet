@@ -186,3 +186,28 @@ proof fn wave_fills(
     wave_arrives(district, before, after, wave, shares.releases, spills, stretch, hour)
   }
 }
+
+// `after` is `before` and a flood for each stretch that a wave has overloaded.
+spec fn adds_floods(
+  district: District,
+  wave: Int,
+  room: [Int],
+  before: [Flood],
+  after: [Flood],
+) -> Bool {
+  before.is_prefix_of(after)
+    and every stretch, left in room {
+      left >= 0 or any flood in after { is_overload(district, wave, stretch, left, flood) }
+    }
+    and every flood in after[before.size..] {
+      any stretch, left in room { is_overload(district, wave, stretch, left, flood) }
+    }
+}
+
+spec fn is_overload(district: District, wave: Int, stretch: Int, room: Int, flood: Flood) -> Bool {
+  0 <= stretch < district.stretches.size
+    and room < 0
+    and flood.stretch == district.stretches[stretch].name
+    and flood.hour + district.hours_to_mouth[stretch] == wave
+    and flood.volume == -room
+}
