@@ -1,6 +1,8 @@
 // A scenario whose parts fit together, with each basin's route traced to the channel's mouth.
 // Basins and stretches are known by their positions in the scenario.
 
+part proofs/district
+
 import ./scenario { Basin, Hours, Name, Scenario, Stretch, Volume }
 
 pub type District {
@@ -20,6 +22,38 @@ pub data Route { stretches: List<Size>, hours: Hours }
 // Whether a route is within a channel of `size` stretches, and passes none of them twice.
 pub spec fn Route.is_within(self, size: Int) -> Bool {
   every at, stretch in @stretches { stretch < size and not @stretches[..at].has(stretch) }
+}
+
+// Whether a path goes down the channel, one stretch after another, to a mouth.
+pub spec fn leads_to_mouth(stretches: [Stretch], path: [Size]) -> Bool {
+  path.size > 0 and path.all(stretch => stretch < stretches.size) and every at, stretch in path {
+    into = stretches[stretch].into
+    if at + 1 == path.size {
+      into is none
+    } else {
+      into is some(name) and name == stretches[path[at + 1]].name
+    }
+  }
+}
+
+pub spec fn hours_along(stretches: [Stretch], path: [Size]) -> Int {
+  path.sum(stretch => stretches.get(stretch)?.travel_hours else 0)
+}
+
+// Whether a route is the one that the scenario gives a basin, with the right delay to each stretch.
+pub spec fn is_route_of(
+  basin: Basin,
+  route: Route,
+  stretches: [Stretch],
+  hours_to_mouth: [Int],
+) -> Bool {
+  leads_to_mouth(stretches, route.stretches)
+    and hours_to_mouth.size == stretches.size
+    and stretches[route.stretches[0]].name == basin.into
+    and every at, stretch in route.stretches {
+      route.hours - hours_to_mouth[stretch]
+        == basin.travel_hours + hours_along(stretches, route.stretches[..at])
+    }
 }
 
 pub type Problem =
@@ -46,25 +80,43 @@ pub Problem is Shown {
 }
 
 pub fn District.new(take scenario: Scenario) -> District {
+  claim if succeeds {
+    result.basins == (old scenario).basins and result.stretches == (old scenario).stretches
+  }
+
+  claim if succeeds {
+    every index, basin in result.basins {
+      is_route_of(basin, result.routes[index], result.stretches, result.hours_to_mouth)
+    }
+  }
+
   Scenario { stretches, basins } = take scenario
   hours = basins.first()?.inflow.size else 0
   check_basins(basins, hours)
 
   positions = positions_by_name(stretches)
-  var next = List<Size?>()
-  for stretch in stretches {
-    next.push(if stretch.into is some(name) { position_of(positions, name) } else { none })
-  }
-
+  next = next_stretches(stretches, positions)
   var hours_to_mouth = List<Hours>()
   for first in 0..stretches.size {
-    hours_to_mouth.push(trace_route(stretches, next, first, 0).hours)
+    invariant hours_to_mouth.size == first
+    invariant every done, hours_left in hours_to_mouth { takes(stretches, next, done, hours_left) }
+
+    route = trace_route(stretches, next, first, 0)
+    proof takes_its_path(stretches, next, route.stretches)
+    hours_to_mouth.push(route.hours)
   }
 
   var routes = List<Route>()
-  for basin in basins {
+  for index, basin in basins {
+    invariant routes.size == index
+    invariant every done, route in routes {
+      route.is_within(stretches.size)
+        and is_route_of(basins[done], route, stretches, hours_to_mouth)
+    }
+
     route = trace_route(stretches, next, position_of(positions, basin.into), basin.travel_hours)
     if route.hours > Int.max_value() - hours { fail Problem.too_much_travel }
+    proof delays_add_up(stretches, next, hours_to_mouth, basin, route)
     routes.push(route)
   }
 
@@ -111,6 +163,8 @@ fn check_basins(basins: [Basin], hours: Size) {
 }
 
 fn positions_by_name(stretches: [Stretch]) -> Map<Text, Size> {
+  claim if succeeds { finds(result, stretches) }
+
   var positions = Map<Text, Size>()
   for position, stretch in stretches {
     if positions.has(stretch.name) { fail Problem.repeated_stretch(stretch.name) }
@@ -120,6 +174,18 @@ fn positions_by_name(stretches: [Stretch]) -> Map<Text, Size> {
   positions
 }
 
+// The position of the stretch that each one leads into.
+fn next_stretches(stretches: [Stretch], positions: Map<Text, Size>) -> List<Size?> {
+  proved require finds(positions, stretches)
+  claim if succeeds { links(stretches, result) }
+
+  stretches.map(stretch => if stretch.into is some(name) {
+    some(position_of(positions, name))
+  } else {
+    none
+  })
+}
+
 fn position_of(positions: Map<Text, Size>, name: Str) -> Size {
   positions.get(name) else fail Problem.unknown_stretch(name)
 }
@@ -127,11 +193,24 @@ fn position_of(positions: Map<Text, Size>, name: Str) -> Size {
 // Follows the channel down from `first`, for water that takes `lead_hours` to get there.
 fn trace_route(stretches: [Stretch], next: [Size?], first: Size, lead_hours: Hours) -> Route {
   claim if succeeds { result.is_within(stretches.size) }
+  claim if succeeds {
+    follows(next, result.stretches) and result.stretches[0] == first
+  }
+
+  claim if succeeds {
+    result.hours == lead_hours + hours_along(stretches, result.stretches)
+  }
 
   var path = List<Size>(), hours = lead_hours, current = first
   var is_passed = List.filled(stretches.size, false)
   loop {
     invariant is_passed.size == stretches.size
+    invariant hours == lead_hours + hours_along(stretches, path)
+    invariant (path.first() else current) == first
+    invariant every at, stretch in path {
+      stretch < next.size and next[stretch] == some(path.get(at + 1) else current)
+    }
+
     invariant every at, stretch in path {
       stretch < stretches.size and is_passed[stretch] and not path[..at].has(stretch)
     }
