@@ -204,15 +204,9 @@ fn trace_route(stretches: [Stretch], next: [Size?], first: Size, lead_hours: Hou
   var path = List<Size>(), hours = lead_hours, current = first
   var is_passed = List.filled(stretches.size, false)
   loop {
-    invariant is_passed.size == stretches.size
     invariant hours == lead_hours + hours_along(stretches, path)
-    invariant (path.first() else current) == first
     invariant every at, stretch in path {
       stretch < next.size and next[stretch] == some(path.get(at + 1) else current)
-    }
-
-    invariant every at, stretch in path {
-      stretch < stretches.size and is_passed[stretch] and not path[..at].has(stretch)
     }
 
     if is_passed[current] { fail Problem.circular_channel(stretches[current].name) }

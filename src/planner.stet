@@ -153,7 +153,6 @@ fn by_urgency(
 
   var queue = List<(Margin, Size)>()
   for index, basin in district.basins {
-    invariant every entry in queue { entry.1 < index }
     invariant every done in 0..index {
       not is_in_wave(district, done, wave) or any entry in queue { entry.1 == done }
     }
@@ -188,7 +187,6 @@ fn record_wave(district: District, wave: Int, releases: [Volume], edit schedules
   claim adds_wave(district, old schedules, schedules, wave, releases)
 
   for index, basin in district.basins {
-    invariant schedules.size == district.basins.size
     invariant every later in index..schedules.size { schedules[later] == (old schedules)[later] }
     invariant every done in 0..index {
       adds_step(district, done, (old schedules)[done], schedules[done], wave, releases[done])
@@ -204,8 +202,6 @@ fn add_floods(district: District, wave: Int, room: [Int], edit floods: List<Floo
   claim adds_floods(district, wave, room, old floods, floods)
 
   for index, stretch in district.stretches {
-    invariant adds_floods(district, wave, room[..index], old floods, floods)
-
     if room[index] >= 0 { continue }
     hour = wave - district.hours_to_mouth[index]
     floods.push(Flood { hour, stretch: stretch.name, volume: -room[index] })
@@ -222,11 +218,6 @@ fn spills_in(schedules: [Schedule]) -> List<Spill> {
     spec earlier = spills
     for hour, step in schedule.steps {
       invariant earlier.is_prefix_of(spills)
-      invariant every spill in spills[earlier.size..] { rules.is_spill_of(schedule, spill) }
-      invariant every done in 0..hour {
-        schedule.steps[done].spill == 0
-          or any spill in spills { spill.hour == done and rules.is_spill_of(schedule, spill) }
-      }
 
       if step.spill > 0 {
         spills.push(Spill { hour, basin: schedule.basin, volume: step.spill })

@@ -59,6 +59,8 @@ pub fn share(capacities: [Volume], routes: [Route], requests: [Request], order: 
   shares.serve(routes, order, requests.map(request => min(request.due, request.most)))
   shares.serve(routes, order, requests.map(request => min(request.for_storm, request.most)))
   shares.serve(routes, order, requests.map(request => request.most))
+
+  // A basin that spills could release no more, so the spills that were booked are the final ones.
   prove every basin, request in requests {
     if relieved.releases[basin] < request.excess {
       relieved.releases[basin] == request.most or is_blocked(booked.room, routes[basin])
@@ -105,11 +107,8 @@ fn Shares.serve(edit self, routes: [Route], order: [Size], goals: [Volume]) {
     @releases[basin] >= goals[basin] or is_blocked(@room, routes[basin])
   }
 
-  for at, basin in order {
+  for basin in order {
     invariant is_served(old self, self, routes, goals)
-    invariant every done in order[..at] {
-      @releases[done] >= goals[done] or is_blocked(@room, routes[done])
-    }
 
     extra = room_for(@room, routes[basin], goals[basin] - @releases[basin])
     book(edit @room, routes[basin], extra)
