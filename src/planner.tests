@@ -1,3 +1,5 @@
+import arrays
+import random
 import ./samples { basin, stretch }
 import ./scenario { Basin, Scenario, Stretch }
 
@@ -106,4 +108,36 @@ test "the most urgent basin takes only what it needs while another has a storm t
   drained = plan_for([stretch("creek")], basins)
   expect drained.releases() == [[1, 0, 0], [0, 10, 4], [9, 0, 6]]
   expect drained.spills == []
+}
+
+table Extreme | value: Volume {
+  zero        | 0
+  one         | 1
+  half        | Int.max_value() / 2
+  nearly_most | Int.max_value() - 2
+  most        | Int.max_value()
+}
+
+test "extreme numbers are planned or refused, and overflow nothing" {
+  var rng = random.new(1), planned = 0
+  for _ in 0..20_000 {
+    n = arrays.map(
+      [0; 14],
+      _ => Extreme.all[rng.below(if rng.below(2) == 0 { 2 } else { 5 })].value,
+    )
+    stretches = [stretch("creek", [n[0], n[1]], n[2], into: "town"), stretch("town", [n[3]], n[4])]
+    basins = [
+      Basin { ..basin("Ash", 0, [n[5], n[6]], n[7], travel_hours: n[8]), capacity: n[9] },
+      Basin {
+        ..basin("Birch", 0, [0, n[10]], n[11], into: "town"),
+        capacity: max(n[12], n[13]),
+        storage: n[13],
+      },
+    ]
+    extreme = plan_for(stretches, basins) catch :too_much_water | :too_much_travel { continue }
+    expect extreme.releases().map(releases => releases.size) == [2, 2]
+    planned += 1
+  }
+
+  expect planned > 5000
 }
