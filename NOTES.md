@@ -6,6 +6,9 @@
   elsewhere, the plan holds other basins back more than it has to.
 - **What does "closest to overflowing" mean?** We take it as closest in time, given the forecast,
   so a half-empty basin under the next storm goes before a nearly full one that stays dry.
+- **What happens after the forecast ends?** Late releases are still booked against each stretch's
+  capacity when they arrive, but nothing is known of the spills that they might meet there. So the
+  forecast should run past the storm by the longest travel time.
 - **Can a channel fork?** We assume not. Stretches join, and each leads into at most one other.
 
 ## Rules that must always hold
@@ -16,5 +19,15 @@
    out only what they couldn't have held anyway.
 4. A basin never releases more than its outlet passes or than it has, and spills only when it's full.
 5. Every overflow, of a basin or of a stretch, is reported with its hour and its volume.
-6. The basins closest to overflowing get the room first, however far upstream their rivals are.
+6. Water that would spill goes before water that can stay, and for equally pressing water, the basin
+   closest to overflowing gets the room first, however far upstream its rivals are.
 7. No room is wasted. A basin keeps water only if its outlet, or a stretch below it, is full.
+
+## Other rules
+- An hour's inflow can be released in that same hour. A basin that's exactly full isn't spilling.
+- Water moves as a block, and doesn't spread out. A flood takes none out of the channel, so the same
+  water can be reported at several stretches.
+- There may be several channels, each with its own mouth. A channel that runs in a circle is refused.
+- A scenario with an unknown field, a blank name or storage above capacity is refused. So is one
+  whose total water, or last hour of arrival, doesn't fit in a signed 64-bit number.
+- A scenario with no basins or no hours has an empty plan.
