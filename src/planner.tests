@@ -1,4 +1,3 @@
-import arrays
 import random
 import ./samples { basin, stretch }
 import ./scenario { Basin, Scenario, Stretch }
@@ -121,10 +120,11 @@ table Extreme | value: Volume {
 test "extreme numbers are planned or refused, and overflow nothing" {
   var rng = random.new(1), planned = 0
   for _ in 0..20_000 {
-    n = arrays.map(
-      [0; 14],
-      _ => Extreme.all[rng.below(if rng.below(2) == 0 { 2 } else { 5 })].value,
-    )
+    var n = List<Volume>()
+    for _ in 0..14 {
+      n.push(Extreme.all[rng.below(if rng.below(2) == 0 { 2 } else { 5 })].value)
+    }
+
     stretches = [stretch("creek", [n[0], n[1]], n[2], into: "town"), stretch("town", [n[3]], n[4])]
     basins = [
       Basin { ..basin("Ash", 0, [n[5], n[6]], n[7], travel_hours: n[8]), capacity: n[9] },
