@@ -1,4 +1,4 @@
-import ./samples { basin, stretch }
+import ./samples { Scale, basin, random_scenario, stretch }
 import ./scenario { Basin, Scenario }
 
 fn report_for(take basins: List<Basin>) -> Text {
@@ -41,4 +41,75 @@ test "a report says so when nothing overflows" {
 test "a name can't add a line to a report" {
   expect report_for([basin("A\nsh", 100, [50])]).count("\n")
     == report_for([basin("Ash", 100, [50])]).count("\n")
+}
+
+// The words of each line in a section of a report, after its title.
+fn table_in(report: Str, title: Str) -> List<List<Text>> {
+  [section] = report.split_text("\n\n").filter(section => section.starts_with(title)) else {
+    panic("a report has each section once")
+  }
+
+  section.lines()[1..].map(words)
+}
+
+fn words(line: Str) -> List<Text> { line.words().map(word => Text(word)) }
+
+// Reads every number back from the text, and compares it with the plan and the scenario.
+fn expect_true_report(scenario: Scenario) {
+  valley = District(scenario)
+  plan = planner.plan(valley)
+  report = text(valley, plan)
+  expect report.count("\n\n") == 3
+
+  releases = table_in(report, "Draft releases")
+  expect releases[0] == words("Hour " + scenario.basins.map(basin => Text(basin.name)).join(" "))
+  expect releases.size == 1 + scenario.basins[0].inflow.size
+  for hour, row in releases[1..] {
+    expect row.size == 1 + scenario.basins.size and row[0].to_int() == hour
+    for index, cell in row[1..] {
+      expect cell.to_int() == plan.schedules[index].steps[hour].release
+    }
+  }
+
+  var balance: List<List<Text>> = [words("Basin Start Inflow Released Spilled End Capacity")]
+  for index, basin in scenario.basins {
+    inflow = basin.inflow.sum()
+    released = releases[1..].sum(row => row[1 + index].to_int() else panic("it was just read"))
+    spilled = plan.spills.sum(spill => if spill.basin == basin.name { spill.volume } else { 0 })
+    end = basin.storage + inflow - released - spilled
+    balance.push(
+      words("{basin.name} {basin.storage} {inflow} {released} {spilled} {end} {basin.capacity}")
+    )
+  }
+
+  expect table_in(report, "Water balance") == balance
+  expect_overflows(
+    report,
+    "Expected spills",
+    "Basin",
+    plan.spills.map(spill => words("{spill.hour} {spill.basin} {spill.volume}")),
+  )
+  expect_overflows(
+    report,
+    "Stretches that spills put over capacity",
+    "Stretch",
+    plan.floods.map(flood => words("{flood.hour} {flood.stretch} {flood.volume}")),
+  )
+}
+
+fn expect_overflows(report: Str, title: Str, place: Str, rows: [List<Text>]) {
+  expect report.contains("\n{title}: none\n") == rows.is_empty()
+  printed = table_in(report, title)
+  if rows.is_empty() {
+    expect printed.is_empty()
+  } else {
+    expect printed[0] == words("Hour {place} Volume") and printed[1..] == rows
+  }
+}
+
+test "any report has its plan's numbers" (seed: u64) { expect_true_report(random_scenario(seed)) }
+
+test "so does one with many basins, many hours and long numbers" {
+  scale = Scale { stretches: 12, basins: 30, hours: 120, unit: each(1, 1000, 100_000_000_000_000) }
+  for seed in 0..5 { expect_true_report(random_scenario(u64(seed), scale)) }
 }

@@ -24,30 +24,36 @@ pub fn basin(
   Basin { name, capacity: 100, storage, outlet_limit, inflow, into, travel_hours }
 }
 
-// A small, crowded scenario, in which ties, empty basins, spills and floods are all common.
-pub fn random_scenario(seed: u64) -> Scenario {
+// The most that a random scenario may have of each thing. Volumes are multiplied by `unit`.
+pub data Scale { stretches: Int = 4, basins: Int = 5, hours: Int = 9, unit: Int = 1 }
+
+// A crowded scenario, in which ties, empty basins, spills and floods are all common.
+pub fn random_scenario(seed: u64, scale: Scale = Scale {}) -> Scenario {
   var rng = random.new(seed), stretches = List<Stretch>(), basins = List<Basin>()
-  stretch_count = 1 + rng.below(4)
+  stretch_count = 1 + rng.below(scale.stretches)
+
+  // The channel grows with the number of basins, or it would always be in flood.
+  width = 14 * scale.unit * scale.basins / 5
   for index in 0..stretch_count {
     is_mouth = index == 0 or rng.below(8) == 0
     stretches.push(Stretch {
       name: "s{index}",
-      capacity: random_volumes(edit rng, 1 + rng.below(8), below: 14),
+      capacity: random_volumes(edit rng, 1 + rng.below(scale.hours - 1), below: width),
       travel_hours: rng.below(3),
       into: if is_mouth { none } else { "s{rng.below(index)}" },
     })
   }
 
   rng.shuffle(edit stretches)
-  hours = rng.below(10)
-  storm = 1 + rng.below(10)
-  for index in 0..1 + rng.below(5) {
-    capacity = rng.below(25)
+  hours = rng.below(scale.hours + 1)
+  storm = 1 + rng.below(10 * scale.unit)
+  for index in 0..1 + rng.below(scale.basins) {
+    capacity = rng.below(25 * scale.unit)
     basins.push(Basin {
       name: "b{index}",
       capacity,
       storage: rng.below(capacity + 1),
-      outlet_limit: rng.below(9),
+      outlet_limit: rng.below(9 * scale.unit),
       inflow: random_volumes(edit rng, hours, below: storm),
       into: "s{rng.below(stretch_count)}",
       travel_hours: if rng.below(20) == 0 { 15 } else { rng.below(3) },

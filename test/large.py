@@ -32,10 +32,14 @@ basins = [
 ]
 
 scenario = json.dumps({"stretches": list(stretches.values()), "basins": basins})
-output = subprocess.run(
-    [os.environ["PROGRAM"], "--json"], input=scenario.encode(), stdout=subprocess.PIPE, check=True
-).stdout
-plan = json.loads(output)
+
+
+def drain(*options):
+    command = [os.environ["PROGRAM"], *options]
+    return subprocess.check_output(command, input=scenario, text=True)
+
+
+plan = json.loads(drain("--json"))
 
 released, flow, spills = Counter(), Counter(), []
 for basin, schedule in zip(basins, plan["schedules"], strict=True):
@@ -61,3 +65,23 @@ for (hour, name), volume in flow.items():
 assert spills and floods, "the storms should be too much for this county"
 assert plan["spills"] == sorted(spills, key=lambda spill: spill["hour"])
 assert sorted((f["hour"], f["stretch"], f["volume"]) for f in plan["floods"]) == sorted(floods)
+
+# The tables have the same numbers as the JSON.
+steps = [schedule["steps"] for schedule in plan["schedules"]]
+tables = [
+    [["Hour", *(basin["name"] for basin in basins)]]
+    + [[hour, *(own[hour]["release"] for own in steps)] for hour in range(HOURS)],
+    [["Basin", "Start", "Inflow", "Released", "Spilled", "End", "Capacity"]]
+    + [
+        [basin["name"], basin["storage"]]
+        + [sum(step[column] for step in own) for column in ("inflow", "release", "spill")]
+        + [own[-1]["storage"], basin["capacity"]]
+        for basin, own in zip(basins, steps)
+    ],
+    [["Hour", "Basin", "Volume"]] + [[s["hour"], s["basin"], s["volume"]] for s in plan["spills"]],
+    [["Hour", "Stretch", "Volume"]]
+    + [[f["hour"], f["stretch"], f["volume"]] for f in plan["floods"]],
+]
+for section, table in zip(drain().split("\n\n"), tables, strict=True):
+    title, *lines = section.splitlines()
+    assert [line.split() for line in lines] == [list(map(str, row)) for row in table], title
