@@ -3,7 +3,7 @@
 
 import ./district { District }
 import ./planner { Flood, Plan, Spill }
-import ./samples { random_scenario }
+import ./samples { Scale, random_scenario }
 import ./scenario { Basin, Scenario, Stretch }
 
 data Arrival { stretch: Text, hour: Int }
@@ -137,8 +137,8 @@ fn rank(scenario: Scenario, plan: Plan, index: Size, hour: Int, nth: Int) -> Ran
     3
   }
 
-  hours_left =
-    spills_alone(scenario, basin, hour, before, false).find_where(spill => spill > 0) else 999
+  hours_left = spills_alone(scenario, basin, hour, before, false).find_where(spill => spill > 0)
+    else Int.max_value()
   (need, hours_left, basin.capacity - before - basin.inflow[hour..].sum(), index, nth)
 }
 
@@ -194,4 +194,9 @@ test "calm, spilling and flooding plans all keep the rules" {
   }
 
   expect calm > 50 and spilling > 50 and flooding > 50
+}
+
+test "plans for dozens of basins over days keep the rules" {
+  scale = Scale { stretches: 10, basins: 40, hours: 60, unit: each(1, 1000) }
+  for seed in 0..6 { _ = audited_plan(random_scenario(u64(seed), scale)) }
 }
