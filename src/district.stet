@@ -16,6 +16,13 @@ pub type District {
   claim every basin in @basins { basin.inflow.size == @hours }
   claim every route in @routes { route.is_within(@stretches.size) }
 
+  // A name in a route, a spill or a flood can only mean one thing.
+  claim @basins.all_distinct(basin => basin.name)
+  claim @stretches.all_distinct(stretch => stretch.name)
+  claim every index, basin in @basins {
+    is_route_of(basin, @routes[index], @stretches, @hours_to_mouth)
+  }
+
 // The stretches that a basin's water passes, in order, and how long it takes from outlet to mouth.
 pub data Route { stretches: List<Size>, hours: Hours }
 
@@ -84,12 +91,6 @@ pub fn District.new(take scenario: Scenario) -> District {
     result.basins == (old scenario).basins and result.stretches == (old scenario).stretches
   }
 
-  claim if succeeds {
-    every index, basin in result.basins {
-      is_route_of(basin, result.routes[index], result.stretches, result.hours_to_mouth)
-    }
-  }
-
   Scenario { stretches, basins } = take scenario
   hours = basins.first()?.inflow.size else 0
   check_basins(basins, hours)
@@ -143,6 +144,7 @@ pub fn District.clearances(self, basin: Size) -> List<Volume> {
 
 // Since all the water together fits in an Int, so does any sum of volumes in a plan.
 fn check_basins(basins: [Basin], hours: Size) {
+  claim if succeeds { basins.all_distinct(basin => basin.name) }
   claim if succeeds {
     every basin in basins { basin.inflow.size == hours }
   }
@@ -163,7 +165,9 @@ fn check_basins(basins: [Basin], hours: Size) {
 }
 
 fn positions_by_name(stretches: [Stretch]) -> Map<Text, Size> {
-  claim if succeeds { finds(result, stretches) }
+  claim if succeeds {
+    finds(result, stretches) and stretches.all_distinct(stretch => stretch.name)
+  }
 
   var positions = Map<Text, Size>()
   for position, stretch in stretches {
