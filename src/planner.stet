@@ -45,6 +45,8 @@ pub fn plan(district: District) -> Plan {
   claim rules.no_room_is_wasted(district, result.schedules)
   claim rules.lists_spills(result.schedules, result.spills)
   claim rules.lists_floods(district, result.schedules, result.floods)
+  claim rules.spills_are_in_order(result.spills) and rules.floods_are_in_order(result.floods)
+  claim result.spills.sum(spill => spill.volume) == rules.total_spill(result.schedules)
 
   outlooks = List.filled_by(
     district.basins.size,
@@ -58,6 +60,7 @@ pub fn plan(district: District) -> Plan {
     invariant rules.floods_are_not_fed(district, schedules)
     invariant rules.no_room_is_wasted(district, schedules)
     invariant rules.lists_floods(district, schedules, floods)
+    invariant floods.all_distinct(flood => (flood.hour, flood.stretch))
 
     room = plan_wave(district, outlooks, wave, edit schedules)
     add_floods(district, wave, room, edit floods)
@@ -199,9 +202,20 @@ fn record_wave(district: District, wave: Int, releases: [Volume], edit schedules
 
 fn add_floods(district: District, wave: Int, room: [Int], edit floods: List<Flood>) {
   proved require room.size == district.stretches.size
+  proved require every flood in floods { is_from_another_wave(district, wave, flood) }
+  proved require floods.all_distinct(flood => (flood.hour, flood.stretch))
   claim adds_floods(district, wave, room, old floods, floods)
+  claim floods.all_distinct(flood => (flood.hour, flood.stretch))
 
   for index, stretch in district.stretches {
+    invariant floods.all_distinct(flood => (flood.hour, flood.stretch))
+    invariant every flood in floods {
+      every later in index..district.stretches.size {
+        flood.stretch != district.stretches[later].name
+          or flood.hour + district.hours_to_mouth[later] != wave
+      }
+    }
+
     if room[index] >= 0 { continue }
     hour = wave - district.hours_to_mouth[index]
     floods.push(Flood { hour, stretch: stretch.name, volume: -room[index] })
@@ -209,15 +223,23 @@ fn add_floods(district: District, wave: Int, room: [Int], edit floods: List<Floo
 }
 
 fn spills_in(schedules: [Schedule]) -> List<Spill> {
-  claim rules.lists_spills(schedules, result)
+  proved require schedules.all_distinct(schedule => schedule.basin)
+  claim rules.lists_spills(schedules, result) and rules.spills_are_in_order(result)
+  claim result.sum(spill => spill.volume) == rules.total_spill(schedules)
 
   var spills = List<Spill>()
   for index, schedule in schedules {
     invariant rules.lists_spills(schedules[..index], spills)
+    invariant spills.all_distinct(spill => (spill.hour, spill.basin))
+    invariant spills.sum(spill => spill.volume) == rules.total_spill(schedules[..index])
 
     spec earlier = spills
     for hour, step in schedule.steps {
       invariant earlier.is_prefix_of(spills)
+      invariant spills.all_distinct(spill => (spill.hour, spill.basin))
+      invariant every spill in spills { spill.basin != schedule.basin or spill.hour < hour }
+      invariant spills.sum(spill => spill.volume)
+        == earlier.sum(spill => spill.volume) + schedule.steps[..hour].sum(done => done.spill)
 
       if step.spill > 0 {
         spills.push(Spill { hour, basin: schedule.basin, volume: step.spill })

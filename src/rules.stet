@@ -65,6 +65,22 @@ pub spec fn lists_floods(district: District, schedules: [Schedule], floods: [Flo
     }
 }
 
+// Rule 5 again. Planners add the volumes up, so no place is listed twice for one hour.
+pub spec fn spills_are_in_order(spills: [Spill]) -> Bool {
+  spills.sorted((a, b) => a.hour < b.hour)
+    and spills.all_distinct(spill => (spill.hour, spill.basin))
+}
+
+pub spec fn floods_are_in_order(floods: [Flood]) -> Bool {
+  floods.sorted((a, b) => a.hour < b.hour)
+    and floods.all_distinct(flood => (flood.hour, flood.stretch))
+}
+
+// All the water that the basins spill.
+pub spec fn total_spill(schedules: [Schedule]) -> Int {
+  schedules.sum(schedule => schedule.steps.sum(step => step.spill))
+}
+
 pub spec fn is_spill_of(schedule: Schedule, spill: Spill) -> Bool {
   spill.basin == schedule.basin
     and spill.volume > 0

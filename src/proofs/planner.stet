@@ -211,3 +211,9 @@ spec fn is_overload(district: District, wave: Int, stretch: Int, room: Int, floo
     and flood.hour + district.hours_to_mouth[stretch] == wave
     and flood.volume == -room
 }
+
+spec fn is_from_another_wave(district: District, wave: Int, flood: Flood) -> Bool {
+  every index, stretch in district.stretches {
+    flood.stretch != stretch.name or flood.hour + district.hours_to_mouth[index] != wave
+  }
+}
