@@ -63,6 +63,32 @@ pub spec fn is_route_of(
     }
 }
 
+// Whether a scenario's parts fit together.
+pub spec fn fits_together(stretches: [Stretch], basins: [Basin]) -> Bool {
+  hours = basins.first()?.inflow.size else 0
+  stretches.all_distinct(stretch => stretch.name)
+    and basins.all_distinct(basin => basin.name)
+    and total_water(basins) <= Int.max_value()
+    and every stretch in stretches { drains_within(stretches, stretch.name, Int.max_value()) }
+    and every basin in basins {
+      basin.inflow.size == hours
+        and drains_within(stretches, basin.into, Int.max_value() - hours - basin.travel_hours)
+    }
+}
+
+// Whether the channel leads from a stretch of this name to a mouth, in at most `hours`.
+pub spec fn drains_within(stretches: [Stretch], name: Str, hours: Int) -> Bool {
+  any path: [Size] {
+    leads_to_mouth(stretches, path)
+      and stretches[path[0]].name == name
+      and hours_along(stretches, path) <= hours
+  }
+}
+
+pub spec fn total_water(basins: [Basin]) -> Int {
+  basins.sum(basin => basin.storage + basin.inflow.sum())
+}
+
 pub type Problem =
   | repeated_stretch(Text)
   | repeated_basin(Text)
@@ -87,6 +113,9 @@ pub Problem is Shown {
 }
 
 pub fn District.new(take scenario: Scenario) -> District {
+  claim terminates
+  claim never panics
+  claim succeeds == fits_together((old scenario).stretches, (old scenario).basins)
   claim if succeeds {
     result.basins == (old scenario).basins and result.stretches == (old scenario).stretches
   }
@@ -101,7 +130,11 @@ pub fn District.new(take scenario: Scenario) -> District {
   for first in 0..stretches.size {
     invariant hours_to_mouth.size == first
     invariant every done, hours_left in hours_to_mouth { takes(stretches, next, done, hours_left) }
+    invariant every done in stretches[..first] {
+      drains_within(stretches, done.name, Int.max_value())
+    }
 
+    proof drains_by_position(stretches, next, first, Int.max_value())
     route = trace_route(stretches, next, first, 0)
     proof takes_its_path(stretches, next, route.stretches)
     hours_to_mouth.push(route.hours)
@@ -115,7 +148,14 @@ pub fn District.new(take scenario: Scenario) -> District {
         and is_route_of(basins[done], route, stretches, hours_to_mouth)
     }
 
-    route = trace_route(stretches, next, position_of(positions, basin.into), basin.travel_hours)
+    invariant every done in basins[..index] {
+      drains_within(stretches, done.into, Int.max_value() - hours - done.travel_hours)
+    }
+
+    first = position_of(positions, basin.into)
+    proof drains_by_position(stretches, next, first, Int.max_value() - hours - basin.travel_hours)
+    route = trace_route(stretches, next, first, basin.travel_hours)
+    proof takes_its_path(stretches, next, route.stretches)
     if route.hours > Int.max_value() - hours { fail Problem.too_much_travel }
     proof delays_add_up(stretches, next, hours_to_mouth, basin, route)
     routes.push(route)
@@ -144,30 +184,35 @@ pub fn District.clearances(self, basin: Size) -> List<Volume> {
 
 // Since all the water together fits in an Int, so does any sum of volumes in a plan.
 fn check_basins(basins: [Basin], hours: Size) {
-  claim if succeeds { basins.all_distinct(basin => basin.name) }
-  claim if succeeds {
-    every basin in basins { basin.inflow.size == hours }
-  }
+  claim succeeds
+    == (basins.all_distinct(basin => basin.name)
+      and basins.all(basin => basin.inflow.size == hours)
+      and total_water(basins) <= Int.max_value())
 
   var names = Set<Text>(), water = 0
-  for basin in basins {
+  for index, basin in basins {
+    invariant water == total_water(basins[..index])
+    invariant every name in names { any done in basins[..index] { done.name == name } }
+
     if names.has(basin.name) { fail Problem.repeated_basin(basin.name) }
     names.add(basin.name)
     if basin.inflow.size != hours {
       fail Problem.uneven_forecast(basin.name, basin.inflow.size, hours)
     }
 
+    proof water_so_far(basins, index)
     water = water.checked_add(basin.storage) else fail Problem.too_much_water
-    for inflow in basin.inflow {
+    for hour, inflow in basin.inflow {
+      invariant water == total_water(basins[..index]) + basin.storage + basin.inflow[..hour].sum()
+
       water = water.checked_add(inflow) else fail Problem.too_much_water
     }
   }
 }
 
 fn positions_by_name(stretches: [Stretch]) -> Map<Text, Size> {
-  claim if succeeds {
-    finds(result, stretches) and stretches.all_distinct(stretch => stretch.name)
-  }
+  claim succeeds == stretches.all_distinct(stretch => stretch.name)
+  claim if succeeds { finds(result, stretches) }
 
   var positions = Map<Text, Size>()
   for position, stretch in stretches {
@@ -181,6 +226,10 @@ fn positions_by_name(stretches: [Stretch]) -> Map<Text, Size> {
 // The position of the stretch that each one leads into.
 fn next_stretches(stretches: [Stretch], positions: Map<Text, Size>) -> List<Size?> {
   proved require finds(positions, stretches)
+  claim succeeds == every stretch in stretches {
+    if stretch.into is some(name) { positions.has(name) }
+  }
+
   claim if succeeds { links(stretches, result) }
 
   stretches.map(stretch => if stretch.into is some(name) {
@@ -196,6 +245,11 @@ fn position_of(positions: Map<Text, Size>, name: Str) -> Size {
 
 // Follows the channel down from `first`, for water that takes `lead_hours` to get there.
 fn trace_route(stretches: [Stretch], next: [Size?], first: Size, lead_hours: Hours) -> Route {
+  proved require links(stretches, next) and first < stretches.size
+  claim if fails {
+    not reaches_mouth(stretches, next, first, Int.max_value() - lead_hours)
+  }
+
   claim if succeeds { result.is_within(stretches.size) }
   claim if succeeds {
     follows(next, result.stretches) and result.stretches[0] == first
@@ -208,11 +262,16 @@ fn trace_route(stretches: [Stretch], next: [Size?], first: Size, lead_hours: Hou
   var path = List<Size>(), hours = lead_hours, current = first
   var is_passed = List.filled(stretches.size, false)
   loop {
+    decreases is_passed.count(is_done => not is_done)
     invariant hours == lead_hours + hours_along(stretches, path)
     invariant every at, stretch in path {
       stretch < next.size and next[stretch] == some(path.get(at + 1) else current)
     }
 
+    invariant (path.first() else current) == first
+    invariant every stretch, is_done in is_passed { is_done == path.has(stretch) }
+
+    proof goes_on_from(stretches, next, path, current)
     if is_passed[current] { fail Problem.circular_channel(stretches[current].name) }
     is_passed[current] = true
     path.push(current)

@@ -71,3 +71,15 @@ test "a clearance is the narrowest capacity on the way, each at its hour of arri
   )
   expect valley.clearances(0) == [5, 2, 9]
 }
+
+test "each refusal says what's wrong" {
+  expect "{Problem.repeated_stretch("creek")}" == "two stretches are named creek"
+  expect "{Problem.repeated_basin("Ash")}" == "two basins are named Ash"
+  expect "{Problem.unknown_stretch("sea")}" == "no stretch is named sea"
+  expect "{Problem.circular_channel("creek")}" == "the channel runs in a circle through creek"
+  expect "{Problem.uneven_forecast("Birch", 1, 2)}"
+    == "Birch has 1 hour of inflow, but the first basin has 2"
+  expect "{Problem.too_much_water}"
+    == "the storage and inflows add up to more than 9223372036854775807"
+  expect "{Problem.too_much_travel}" == "some water would arrive after hour 9223372036854775807"
+}

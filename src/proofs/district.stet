@@ -1,11 +1,12 @@
-// Why the difference of two times to the mouth is the time from a basin to a stretch.
+// Why tracing finds a route whenever there is one, and why the difference of two times to the mouth
+// is the time from a basin to a stretch.
 
 part of district
 
 spec fn finds(positions: Map<Text, Size>, stretches: [Stretch]) -> Bool {
   every name, position in positions {
     position < stretches.size and stretches[position].name == name
-  }
+  } and every stretch in stretches { positions.has(stretch.name) }
 }
 
 spec fn links(stretches: [Stretch], next: [Size?]) -> Bool {
@@ -66,4 +67,70 @@ proof fn delays_add_up(
     follows(next, route.stretches[at..])
       and hours_to_mouth[stretch] == hours_along(stretches, route.stretches[at..])
   }
+}
+
+spec fn reaches_mouth(stretches: [Stretch], next: [Size?], first: Int, hours: Int) -> Bool {
+  any path: [Size] {
+    follows(next, path) and path[0] == first and hours_along(stretches, path) <= hours
+  }
+}
+
+// Since names are unique, following them is the same as following positions.
+proof fn drains_by_position(stretches: [Stretch], next: [Size?], first: Size, hours: Int) {
+  require links(stretches, next), first < stretches.size
+  require stretches.all_distinct(stretch => stretch.name)
+  claim drains_within(stretches, stretches[first].name, hours)
+    == reaches_mouth(stretches, next, first, hours)
+
+  prove every path: [Size] { leads_to_mouth(stretches, path) == follows(next, path) }
+}
+
+// Any way to the mouth starts with the part that's been traced, and never comes back to it.
+proof fn goes_on_from(stretches: [Stretch], next: [Size?], traced: [Size], current: Size) {
+  require current < stretches.size
+  require every at, stretch in traced {
+    stretch < next.size and next[stretch] == some(traced.get(at + 1) else current)
+  }
+
+  claim every path: [Size] {
+    if follows(next, path) and path[0] == (traced.first() else current) {
+      not traced.has(current)
+        and hours_along(stretches, traced) + stretches[current].travel_hours
+          <= hours_along(stretches, path)
+    }
+  } by {
+    starts_with_traced(next, traced, current, path)
+    never_returns(next, path)
+    prove path[..traced.size + 1] == traced + [current]
+  }
+}
+
+proof fn starts_with_traced(next: [Size?], traced: [Size], current: Size, path: [Size]) {
+  require every at, stretch in traced {
+    stretch < next.size and next[stretch] == some(traced.get(at + 1) else current)
+  }
+
+  require follows(next, path), path[0] == (traced.first() else current)
+  claim traced.is_prefix_of(path) and path.get(traced.size) == some(current)
+
+  if traced.size > 0 { starts_with_traced(next, traced[1..], current, path[1..]) }
+}
+
+proof fn never_returns(next: [Size?], path: [Size]) {
+  require follows(next, path)
+  claim every later in 0..path.size {
+    every earlier in 0..later { path[earlier] != path[later] }
+  } by {
+    paths_agree(next, path[earlier..], path[later..])
+  }
+}
+
+proof fn water_so_far(basins: [Basin], index: Size) {
+  require index < basins.size
+  claim total_water(basins[..index]) + basins[index].storage + basins[index].inflow.sum()
+    <= total_water(basins)
+
+  prove every basin in basins { basin.inflow.sum() >= 0 }
+  prove total_water(basins[index + 1..]) >= 0
+  prove total_water(basins) == total_water(basins[..index + 1]) + total_water(basins[index + 1..])
 }
