@@ -192,7 +192,9 @@ fn check_basins(basins: [Basin], hours: Size) {
   var names = Set<Text>(), water = 0
   for index, basin in basins {
     invariant water == total_water(basins[..index])
-    invariant every name in names { any done in basins[..index] { done.name == name } }
+    invariant every name in names {
+      any done in basins[..index] { done.name == name }
+    }
 
     if names.has(basin.name) { fail Problem.repeated_basin(basin.name) }
     names.add(basin.name)

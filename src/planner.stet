@@ -150,6 +150,7 @@ fn by_urgency(
   wave: Int,
 ) -> List<Size> {
   claim every index in result { index < district.basins.size }
+  claim result.all_distinct(index => index)
   claim every index in 0..district.basins.size {
     not is_in_wave(district, index, wave) or result.has(index)
   }
@@ -159,6 +160,9 @@ fn by_urgency(
     invariant every done in 0..index {
       not is_in_wave(district, done, wave) or any entry in queue { entry.1 == done }
     }
+
+    invariant every entry in queue { entry.1 < index }
+    invariant queue.all_distinct(entry => entry.1)
 
     hour = release_hour(district, index, wave) else continue
     queue.push((outlooks[index].margin(hour, storage.stored(basin, schedules[index].steps)), index))

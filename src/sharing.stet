@@ -1,6 +1,8 @@
 // Shares the channel's room for one wave, which is all the water that reaches the mouth in the same
 // hour. That water meets in every stretch that it shares, and meets no other wave's.
 
+part proofs/sharing
+
 import ./district { Route }
 import ./scenario { Volume }
 
@@ -23,6 +25,7 @@ pub fn share(capacities: [Volume], routes: [Route], requests: [Request], order: 
   proved require routes.size == requests.size, every basin in order { basin < routes.size }
   proved require every route in routes { route.is_within(capacities.size) }
   proved require every basin, request in requests { request.most == 0 or order.has(basin) }
+  proved require order.all_distinct(basin => basin)
   claim result.releases.size == requests.size and result.room.size == capacities.size
   claim every basin, request in requests { result.releases[basin] <= request.most }
   claim every stretch, capacity in capacities { load(routes, result.releases, stretch) <= capacity }
@@ -43,6 +46,17 @@ pub fn share(capacities: [Volume], routes: [Route], requests: [Request], order: 
     result.releases[basin] == request.most or is_blocked(result.room, routes[basin])
   }
 
+  claim every turn, basin in order {
+    result.releases[basin] == requests[basin].most or any stretch in routes[basin].stretches {
+      went_to_others(routes, requests, order, result.releases, turn, stretch)
+        and if result.releases[basin] < requests[basin].excess {
+          load(routes, result.releases, stretch) >= capacities[stretch]
+        } else {
+          result.room[stretch] <= 0
+        }
+    }
+  }
+
   var shares = Shares {
     releases: List.filled(requests.size, 0),
     room: capacities.map(capacity => Int(capacity)),
@@ -57,7 +71,9 @@ pub fn share(capacities: [Volume], routes: [Route], requests: [Request], order: 
 
   // Serving the most urgent basin in full would spend room on water that it could safely keep.
   shares.serve(routes, order, requests.map(request => min(request.due, request.most)))
+  spec after_due = shares
   shares.serve(routes, order, requests.map(request => min(request.for_storm, request.most)))
+  spec after_storm = shares
   shares.serve(routes, order, requests.map(request => request.most))
 
   // A basin that spills could release no more, so the spills that were booked are the final ones.
@@ -74,6 +90,50 @@ pub fn share(capacities: [Volume], routes: [Route], requests: [Request], order: 
   }
 
   prove spills(requests, shares.releases) == spills(requests, relieved.releases)
+  prove every turn, basin in order {
+    if shares.releases[basin] < requests[basin].most
+        and shares.releases[basin] < requests[basin].excess {
+      any stretch in routes[basin].stretches {
+        went_to_others(routes, requests, order, shares.releases, turn, stretch)
+          and load(routes, shares.releases, stretch) >= capacities[stretch]
+      }
+    }
+  } by {
+    round_is_final(
+      routes,
+      requests,
+      order,
+      0,
+      List.filled(requests.size, 0),
+      relieved,
+      shares,
+      turn,
+    )
+  }
+
+  prove every turn, basin in order {
+    if shares.releases[basin] < requests[basin].most
+        and shares.releases[basin] >= requests[basin].excess {
+      any stretch in routes[basin].stretches {
+        went_to_others(routes, requests, order, shares.releases, turn, stretch)
+          and shares.room[stretch] <= 0
+      }
+    }
+  } by {
+    spec round = round_of(requests[basin], shares.releases[basin] + 1)
+    if round == 1 {
+      round_is_final(routes, requests, order, 1, booked.releases, after_due, shares, turn)
+    }
+
+    if round == 2 {
+      round_is_final(routes, requests, order, 2, after_due.releases, after_storm, shares, turn)
+    }
+
+    if round == 3 {
+      round_is_final(routes, requests, order, 3, after_storm.releases, shares, shares, turn)
+    }
+  }
+
   shares
 }
 
@@ -102,13 +162,26 @@ fn Shares.serve(edit self, routes: [Route], order: [Size], goals: [Volume]) {
   proved require routes.size == goals.size and routes.size == @releases.size
   proved require every basin in order { basin < routes.size }
   proved require every route in routes { route.is_within(@room.size) }
+  proved require order.all_distinct(basin => basin)
   claim is_served(old self, self, routes, goals)
   claim every basin in order {
     @releases[basin] >= goals[basin] or is_blocked(@room, routes[basin])
   }
 
-  for basin in order {
+  claim every turn, basin in order {
+    @releases[basin] >= goals[basin] or runs_out(routes, order, (old self).releases, self, turn)
+  }
+
+  for turn, basin in order {
     invariant is_served(old self, self, routes, goals)
+    invariant every later in turn..order.size {
+      @releases[order[later]] == (old self).releases[order[later]]
+    }
+
+    invariant every done in 0..turn {
+      @releases[order[done]] >= goals[order[done]]
+        or runs_out(routes, order, (old self).releases, self, done)
+    }
 
     extra = room_for(@room, routes[basin], goals[basin] - @releases[basin])
     book(edit @room, routes[basin], extra)
@@ -156,6 +229,44 @@ pub spec fn spills(requests: [Request], releases: [Int]) -> [Int] {
 
 pub spec fn is_blocked(room: [Int], route: Route) -> Bool {
   any stretch in route.stretches { stretch < room.size and room[stretch] <= 0 }
+}
+
+// The round, from 0 to 3, in which a basin asks for the nth unit of its release.
+pub spec fn round_of(request: Request, nth: Int) -> Int {
+  if nth <= request.excess {
+    0
+  } else if nth <= request.due {
+    1
+  } else if nth <= request.for_storm {
+    2
+  } else {
+    3
+  }
+}
+
+// Whether all that the other basins release into a stretch was ahead of the next unit of the basin
+// at `turn` in the order: from an earlier round, or from the same round and an earlier turn.
+pub spec fn went_to_others(
+  routes: [Route],
+  requests: [Request],
+  order: [Size],
+  releases: [Int],
+  turn: Int,
+  stretch: Int,
+) -> Bool {
+  routes.size == requests.size
+    and releases.size == requests.size
+    and order.all(basin => basin < requests.size)
+    and 0 <= turn < order.size
+    and every other, rival in order {
+      granted = round_of(requests[rival], releases[rival])
+      refused = round_of(requests[order[turn]], releases[order[turn]] + 1)
+      other == turn
+        or releases[rival] == 0
+        or not routes[rival].stretches.has(stretch)
+        or granted < refused
+        or (granted == refused and other < turn)
+    }
 }
 
 // What serving does: it turns room that exists into releases, and passes no goal.
