@@ -3,6 +3,7 @@
 
 part proofs/district
 
+import ./rules
 import ./scenario { Basin, Hours, Name, Scenario, Stretch, Volume }
 
 pub type District {
@@ -171,9 +172,13 @@ pub fn District.travel_hours(self, basin: Size, stretch: Size) -> Int {
 
 // For each hour, the capacity of the narrowest stretch that a basin's release would meet.
 pub fn District.clearances(self, basin: Size) -> List<Volume> {
+  claim result == rules.clearances(self, basin)
+
   List.filled_by(@hours, hour => {
     var narrowest: Volume = Int.max_value()
-    for stretch in @routes[basin].stretches {
+    for at, stretch in @routes[basin].stretches {
+      invariant narrowest == rules.narrowest(self, basin, hour, @routes[basin].stretches[..at])
+
       arrival = hour + @travel_hours(basin, stretch)
       narrowest = min(narrowest, @stretches[stretch].capacity_at(arrival))
     }

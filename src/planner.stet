@@ -5,7 +5,7 @@
 // nearer and more urgent one could ask for it. In a wave, all who compete for the same room ask
 // together.
 
-part proofs/planner
+part proofs/planner, proofs/priority
 
 import json { Json }
 import ./district { District }
@@ -42,6 +42,7 @@ pub fn plan(district: District) -> Plan {
 
   claim rules.releases_fit(district, result.schedules)
   claim rules.floods_are_not_fed(district, result.schedules)
+  claim rules.urgent_water_goes_first(district, result.schedules)
   claim rules.no_room_is_wasted(district, result.schedules)
   claim rules.lists_spills(result.schedules, result.spills)
   claim rules.lists_floods(district, result.schedules, result.floods)
@@ -58,6 +59,7 @@ pub fn plan(district: District) -> Plan {
     invariant is_planned_until(district, schedules, first_unplanned)
     invariant rules.releases_fit(district, schedules)
     invariant rules.floods_are_not_fed(district, schedules)
+    invariant rules.urgent_water_goes_first(district, schedules)
     invariant rules.no_room_is_wasted(district, schedules)
     invariant rules.lists_floods(district, schedules, floods)
     invariant floods.all_distinct(flood => (flood.hour, flood.stretch))
@@ -101,11 +103,13 @@ fn plan_wave(
   proved require is_planned_until(district, schedules, wave) and match_basins(district, outlooks)
   proved require rules.releases_fit(district, schedules)
   proved require rules.floods_are_not_fed(district, schedules)
+  proved require rules.urgent_water_goes_first(district, schedules)
   proved require rules.no_room_is_wasted(district, schedules)
   claim is_planned_until(district, schedules, wave + 1)
   claim leaves_room(district, old schedules, schedules, wave, result)
   claim rules.releases_fit(district, schedules)
   claim rules.floods_are_not_fed(district, schedules)
+  claim rules.urgent_water_goes_first(district, schedules)
   claim rules.no_room_is_wasted(district, schedules)
 
   requests = requests_in(district, outlooks, schedules, wave)
@@ -120,6 +124,7 @@ fn plan_wave(
     shares,
     sharing.spills(requests, shares.releases),
   )
+  proof wave_is_fair(district, old schedules, schedules, wave, requests, order, shares)
   shares.room
 }
 
@@ -136,6 +141,11 @@ fn requests_in(
     is_true_request(district, index, schedules[index].steps, wave, request)
   }
 
+  claim every index, request in result {
+    not is_in_wave(district, index, wave)
+      or has_true_rounds(district, index, schedules[index], request)
+  }
+
   List.filled_by(district.basins.size, index => {
     hour = release_hour(district, index, wave) else return Request {}
     outlooks[index].request(hour, storage.on_hand(district.basins[index], schedules[index].steps))
@@ -149,7 +159,9 @@ fn by_urgency(
   schedules: [Schedule],
   wave: Int,
 ) -> List<Size> {
-  claim every index in result { index < district.basins.size }
+  proved require is_planned_until(district, schedules, wave) and match_basins(district, outlooks)
+  claim every index in result { is_in_wave(district, index, wave) }
+  claim is_by_urgency(district, schedules, result)
   claim result.all_distinct(index => index)
   claim every index in 0..district.basins.size {
     not is_in_wave(district, index, wave) or result.has(index)
@@ -161,7 +173,12 @@ fn by_urgency(
       not is_in_wave(district, done, wave) or any entry in queue { entry.1 == done }
     }
 
-    invariant every entry in queue { entry.1 < index }
+    invariant every entry in queue {
+      entry.1 < index
+        and is_in_wave(district, entry.1, wave)
+        and is_margin_of(district, schedules, entry.1, entry.0)
+    }
+
     invariant queue.all_distinct(entry => entry.1)
 
     hour = release_hour(district, index, wave) else continue

@@ -3,6 +3,7 @@
 
 import ./district { District }
 import ./planner { Flood, Schedule, Spill }
+import ./urgency
 
 // Rule 2.
 pub spec fn releases_fit(district: District, schedules: [Schedule]) -> Bool {
@@ -24,6 +25,91 @@ pub spec fn floods_are_not_fed(district: District, schedules: [Schedule]) -> Boo
         }
     }
   }
+}
+
+// Rule 6. A basin that's held back has a full stretch below it, and all that other basins release
+// into that stretch for the same hour is ahead of it in line.
+pub spec fn urgent_water_goes_first(district: District, schedules: [Schedule]) -> Bool {
+  schedules.size == district.basins.size and every basin, schedule in schedules {
+    every hour, step in schedule.steps {
+      step.storage + step.spill == 0
+        or step.release == district.basins[basin].outlet_limit
+        or any stretch in district.routes[basin].stretches {
+          gives_way(district, schedules, basin, hour, stretch)
+        }
+    }
+  }
+}
+
+pub spec fn gives_way(
+  district: District,
+  schedules: [Schedule],
+  basin: Int,
+  hour: Int,
+  stretch: Int,
+) -> Bool {
+  schedule = schedules.get(basin) else return false
+  arrival = hour + delay(district, basin, stretch)
+
+  // Water that would spill gives way only to releases, and not to other spills.
+  is_full = if spill_in(schedule, hour) > 0 {
+    released_into(district, schedules, stretch, arrival) >= capacity(district, stretch, arrival)
+  } else {
+    room_left(district, schedules, stretch, arrival) <= 0
+  }
+
+  refused = place_in_line(district, basin, schedule, hour, release_in(schedule, hour) + 1)
+  is_full and every rival, other in schedules {
+    left_at = arrival - delay(district, rival, stretch)
+    rival == basin
+      or not feeds(district, rival, stretch)
+      or release_in(other, left_at) == 0
+      or place_in_line(district, rival, other, left_at, release_in(other, left_at))
+        .is_ahead_of(refused)
+  }
+}
+
+// Where a unit of water stands in line. The fields decide in this order, and the least goes first.
+pub spec data Place { round: Int, hours_to_overflow: Int, final_room: Int, basin: Int }
+
+pub spec fn Place.is_ahead_of(self, other: Place) -> Bool {
+  (@round, @hours_to_overflow, @final_room, @basin)
+    < (other.round, other.hours_to_overflow, other.final_room, other.basin)
+}
+
+// The place of the nth unit that a basin could release in an hour. It depends on the hours before
+// that one, and not on what the basin was granted in it.
+pub spec fn place_in_line(
+  district: District,
+  index: Int,
+  schedule: Schedule,
+  hour: Int,
+  nth: Int,
+) -> Place {
+  basin = district.basins.get(index)
+    else return Place { round: 0, hours_to_overflow: 0, final_room: 0, basin: index }
+  stored = schedule.steps.get(hour - 1)?.storage else basin.storage
+  if_kept = stored + (basin.inflow.get(hour) else 0) - nth + 1
+  Place {
+    round: urgency.round(basin, clearances(district, index), hour, if_kept),
+    hours_to_overflow: urgency.hours_to_overflow(basin, hour, stored),
+    final_room: urgency.final_room(basin, hour, stored),
+    basin: index,
+  }
+}
+
+// For each hour, the least capacity that a basin's release would meet on its way.
+pub spec fn clearances(district: District, basin: Int) -> [Int] {
+  route = district.routes.get(basin) else return []
+  range_list(0, district.hours).map(hour => narrowest(district, basin, hour, route.stretches))
+}
+
+pub spec fn narrowest(district: District, basin: Int, hour: Int, stretches: [Size]) -> Int {
+  last = stretches.last() else return Int.max_value()
+  min(
+    narrowest(district, basin, hour, stretches[..stretches.size - 1]),
+    capacity(district, last, hour + delay(district, basin, last)),
+  )
 }
 
 // Rule 7.

@@ -26,8 +26,8 @@ spec fn is_in_wave(district: District, basin: Int, wave: Int) -> Bool {
 
 spec fn match_basins(district: District, outlooks: [Outlook]) -> Bool {
   outlooks.size == district.basins.size and every index, basin in district.basins {
-    outlooks[index].capacity == basin.capacity
-      and outlooks[index].outlet_limit == basin.outlet_limit
+    outlooks[index].basin == basin
+      and outlooks[index].clearances == rules.clearances(district, index)
   }
 }
 
