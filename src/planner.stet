@@ -43,6 +43,7 @@ pub fn plan(district: District) -> Plan {
   claim rules.releases_fit(district, result.schedules)
   claim rules.floods_are_not_fed(district, result.schedules)
   claim rules.urgent_water_goes_first(district, result.schedules)
+  claim rules.no_spill_is_needless(district, result.schedules)
   claim rules.no_room_is_wasted(district, result.schedules)
   claim rules.lists_spills(result.schedules, result.spills)
   claim rules.lists_floods(district, result.schedules, result.floods)
@@ -69,6 +70,7 @@ pub fn plan(district: District) -> Plan {
     first_unplanned = wave + 1
   }
 
+  proof spills_are_needed(district, schedules)
   Plan { spills: spills_in(schedules), floods: floods.sorted_by(flood => flood.hour), schedules }
 }
 

@@ -112,6 +112,42 @@ pub spec fn narrowest(district: District, basin: Int, hour: Int, stretches: [Siz
   )
 }
 
+// The harm that rule 6 is there to stop, without its order: a basin that spills with outlet to
+// spare meets a stretch that's filled by releases, and none of those could have stayed where it
+// was.
+pub spec fn no_spill_is_needless(district: District, schedules: [Schedule]) -> Bool {
+  schedules.size == district.basins.size and every basin, schedule in schedules {
+    every hour, step in schedule.steps {
+      step.spill == 0
+        or step.release == district.basins[basin].outlet_limit
+        or any stretch in district.routes[basin].stretches {
+          is_filled_by_full_basins(
+            district,
+            schedules,
+            stretch,
+            hour + delay(district, basin, stretch),
+          )
+        }
+    }
+  }
+}
+
+pub spec fn is_filled_by_full_basins(
+  district: District,
+  schedules: [Schedule],
+  stretch: Int,
+  hour: Int,
+) -> Bool {
+  schedules.size == district.basins.size
+    and released_into(district, schedules, stretch, hour) >= capacity(district, stretch, hour)
+    and every basin, schedule in schedules {
+      left_at = hour - delay(district, basin, stretch)
+      not feeds(district, basin, stretch)
+        or release_in(schedule, left_at) == 0
+        or schedule.steps[left_at].storage == district.basins[basin].capacity
+    }
+}
+
 // Rule 7.
 pub spec fn no_room_is_wasted(district: District, schedules: [Schedule]) -> Bool {
   schedules.size == district.basins.size and every basin, schedule in schedules {

@@ -225,3 +225,22 @@ proof fn wave_is_fair(
     gives_way_now(district, before, after, wave, requests, order, shares, turn, stretch)
   }
 }
+
+// Only water that would spill is ever ahead of water that does.
+proof fn spills_are_needed(district: District, schedules: [Schedule]) {
+  require rules.urgent_water_goes_first(district, schedules)
+  require every index, schedule in schedules {
+    storage.is_sound(district.basins[index], schedule.steps)
+  }
+
+  claim rules.no_spill_is_needless(district, schedules)
+
+  prove every basin, schedule in schedules {
+    every hour, step in schedule.steps {
+      (rules.place_in_line(district, basin, schedule, hour, step.release).round == 0)
+          == (step.storage == district.basins[basin].capacity)
+        and (step.spill == 0
+          or rules.place_in_line(district, basin, schedule, hour, step.release + 1).round == 0)
+    }
+  }
+}
