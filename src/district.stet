@@ -17,6 +17,10 @@ pub type District {
   claim every basin in @basins { basin.inflow.size == @hours }
   claim every route in @routes { route.is_within(@stretches.size) }
 
+  // Every volume and every hour in a plan fits in an Int.
+  claim total_water(@basins) <= Int.max_value()
+  claim every route in @routes { route.hours + @hours <= Int.max_value() }
+
   // A name in a route, a spill or a flood can only mean one thing.
   claim @basins.all_distinct(basin => basin.name)
   claim @stretches.all_distinct(stretch => stretch.name)
@@ -146,6 +150,7 @@ pub fn District.new(take scenario: Scenario) -> District {
     invariant routes.size == index
     invariant every done, route in routes {
       route.is_within(stretches.size)
+        and route.hours + hours <= Int.max_value()
         and is_route_of(basins[done], route, stretches, hours_to_mouth)
     }
 

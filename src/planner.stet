@@ -32,6 +32,7 @@ pub data Flood { hour: Int, stretch: Text, volume: Volume }
 pub Plan is Json
 
 pub fn plan(district: District) -> Plan {
+  claim terminates
   claim result.schedules.size == district.basins.size
   claim every index, basin in district.basins {
     schedule = result.schedules[index]
@@ -57,6 +58,7 @@ pub fn plan(district: District) -> Plan {
   var schedules = district.basins.map(basin => Schedule { basin: basin.name, steps: [] })
   var floods = List<Flood>(), first_unplanned = 0
   while next_wave(district, first_unplanned) is some(wave) {
+    decreases Int.max_value() - first_unplanned
     invariant is_planned_until(district, schedules, first_unplanned)
     invariant rules.releases_fit(district, schedules)
     invariant rules.floods_are_not_fed(district, schedules)
@@ -76,6 +78,7 @@ pub fn plan(district: District) -> Plan {
 
 // The first wave from `earliest` on that any basin's water can be in.
 fn next_wave(district: District, earliest: Int) -> Int? {
+  claim if result is some(wave) { max(earliest, 0) <= wave < Int.max_value() }
   claim every basin in 0..district.basins.size {
     hours_before(district, basin, earliest)
       == if result is some(wave) { hours_before(district, basin, wave) } else { district.hours }
