@@ -177,6 +177,7 @@ pub fn District.travel_hours(self, basin: Size, stretch: Size) -> Int {
 
 // For each hour, the capacity of the narrowest stretch that a basin's release would meet.
 pub fn District.clearances(self, basin: Size) -> List<Volume> {
+  proved require basin < @basins.size
   claim result == rules.clearances(self, basin)
 
   List.filled_by(@hours, hour => {

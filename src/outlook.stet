@@ -31,6 +31,7 @@ const unlimited = Int.max_value()
 
 // `clearances` has the most that the channel could take from the basin in each hour.
 pub fn Outlook.new(basin: Basin, clearances: [Volume]) -> Outlook {
+  proved require clearances.size == basin.inflow.size and basin.inflow.sum() <= Int.max_value()
   claim result.basin == basin and result.clearances == clearances
 
   var inflow_before: List<Volume> = [0], total: Volume = 0
@@ -54,6 +55,7 @@ pub fn Outlook.new(basin: Basin, clearances: [Volume]) -> Outlook {
 
 // Works back from the end of the forecast, supposing that the basin has the channel to itself.
 fn safe_levels(basin: Basin, clearances: [Volume]) -> List<Volume> {
+  proved require clearances.size == basin.inflow.size
   claim result.size == basin.inflow.size
   claim every hour, level in result { level == safe_level(basin, clearances, hour + 1) }
 
@@ -75,6 +77,7 @@ fn safe_levels(basin: Basin, clearances: [Volume]) -> List<Volume> {
 
 // The margin of a basin that holds `stored` at the start of `hour`.
 pub fn Outlook.margin(self, hour: Size, stored: Volume) -> Margin {
+  proved require hour < @basin.inflow.size and stored <= @capacity
   claim result.hours == urgency.hours_to_overflow(@basin, hour, stored)
   claim result.room == urgency.final_room(@basin, hour, stored)
 
@@ -91,6 +94,8 @@ pub fn Outlook.margin(self, hour: Size, stored: Volume) -> Margin {
 
 // What a basin asks for in an hour when its storage and inflow come to `on_hand`.
 pub fn Outlook.request(self, hour: Size, on_hand: Volume) -> Request {
+  proved require hour < @basin.inflow.size
+  proved require on_hand + @basin.inflow[hour + 1..].sum() <= Int.max_value()
   claim result.most == min(on_hand, @basin.outlet_limit)
   claim result.excess == max(on_hand - @basin.capacity, 0)
   claim every level in 1..=on_hand {

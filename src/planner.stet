@@ -8,10 +8,10 @@
 part proofs/planner, proofs/priority
 
 import json { Json }
-import ./district { District }
+import ./district { District, total_water }
 import ./outlook { Margin, Outlook }
 import ./rules
-import ./scenario { Volume }
+import ./scenario { Basin, Volume }
 import ./sharing { Request, Shares }
 import ./storage { Step }
 
@@ -33,6 +33,7 @@ pub Plan is Json
 
 pub fn plan(district: District) -> Plan {
   claim terminates
+  claim never panics
   claim result.schedules.size == district.basins.size
   claim every index, basin in district.basins {
     schedule = result.schedules[index]
@@ -51,6 +52,7 @@ pub fn plan(district: District) -> Plan {
   claim rules.spills_are_in_order(result.spills) and rules.floods_are_in_order(result.floods)
   claim result.spills.sum(spill => spill.volume) == rules.total_spill(result.schedules)
 
+  proof each_basin_fits(district)
   outlooks = List.filled_by(
     district.basins.size,
     index => Outlook(district.basins[index], district.clearances(index)),
@@ -59,6 +61,7 @@ pub fn plan(district: District) -> Plan {
   var floods = List<Flood>(), first_unplanned = 0
   while next_wave(district, first_unplanned) is some(wave) {
     decreases Int.max_value() - first_unplanned
+    invariant first_unplanned >= 0
     invariant is_planned_until(district, schedules, first_unplanned)
     invariant rules.releases_fit(district, schedules)
     invariant rules.floods_are_not_fed(district, schedules)
@@ -110,6 +113,8 @@ fn plan_wave(
   proved require rules.floods_are_not_fed(district, schedules)
   proved require rules.urgent_water_goes_first(district, schedules)
   proved require rules.no_room_is_wasted(district, schedules)
+  proved require wave >= 0
+  claim result.all(left => left >= -Int.max_value())
   claim is_planned_until(district, schedules, wave + 1)
   claim leaves_room(district, old schedules, schedules, wave, result)
   claim rules.releases_fit(district, schedules)
@@ -118,6 +123,7 @@ fn plan_wave(
   claim rules.no_room_is_wasted(district, schedules)
 
   requests = requests_in(district, outlooks, schedules, wave)
+  proof excesses_fit(district, schedules, wave, requests)
   order = by_urgency(district, outlooks, schedules, wave)
   shares = sharing.share(capacities_in(district, wave), district.routes, requests, order)
   record_wave(district, wave, shares.releases, edit schedules)
@@ -141,6 +147,7 @@ fn requests_in(
   wave: Int,
 ) -> List<Request> {
   proved require is_planned_until(district, schedules, wave) and match_basins(district, outlooks)
+  proved require wave >= 0
   claim result.size == district.basins.size
   claim every index, request in result {
     is_true_request(district, index, schedules[index].steps, wave, request)
@@ -151,8 +158,10 @@ fn requests_in(
       or has_true_rounds(district, index, schedules[index], request)
   }
 
+  proof each_basin_fits(district)
   List.filled_by(district.basins.size, index => {
     hour = release_hour(district, index, wave) else return Request {}
+    proof storage.holds_no_more_than_came(district.basins[index], schedules[index].steps)
     outlooks[index].request(hour, storage.on_hand(district.basins[index], schedules[index].steps))
   })
 }
@@ -165,6 +174,7 @@ fn by_urgency(
   wave: Int,
 ) -> List<Size> {
   proved require is_planned_until(district, schedules, wave) and match_basins(district, outlooks)
+  proved require wave >= 0
   claim every index in result { is_in_wave(district, index, wave) }
   claim is_by_urgency(district, schedules, result)
   claim result.all_distinct(index => index)
@@ -196,6 +206,7 @@ fn by_urgency(
 
 // Each stretch's capacity in the hour when a wave arrives there.
 fn capacities_in(district: District, wave: Int) -> List<Volume> {
+  proved require wave >= 0
   claim result.size == district.stretches.size
   claim every index, capacity in result {
     capacity == rules.capacity(district, index, wave - district.hours_to_mouth[index])
@@ -213,6 +224,10 @@ fn record_wave(district: District, wave: Int, releases: [Volume], edit schedules
     release == 0 or is_in_wave(district, index, wave)
   }
 
+  proved require wave >= 0 and every index, release in releases {
+    release == 0 or can_release(district.basins[index], schedules[index].steps, release)
+  }
+
   claim adds_wave(district, old schedules, schedules, wave, releases)
 
   for index, basin in district.basins {
@@ -222,12 +237,15 @@ fn record_wave(district: District, wave: Int, releases: [Volume], edit schedules
     }
 
     if release_hour(district, index, wave) is none { continue }
+    proof each_basin_fits(district)
+    proof storage.holds_no_more_than_came(basin, schedules[index].steps)
     storage.record_hour(basin, edit schedules[index].steps, releases[index])
   }
 }
 
 fn add_floods(district: District, wave: Int, room: [Int], edit floods: List<Flood>) {
   proved require room.size == district.stretches.size
+  proved require wave >= 0 and room.all(left => left >= -Int.max_value())
   proved require every flood in floods { is_from_another_wave(district, wave, flood) }
   proved require floods.all_distinct(flood => (flood.hour, flood.stretch))
   claim adds_floods(district, wave, room, old floods, floods)

@@ -26,6 +26,8 @@ pub fn share(capacities: [Volume], routes: [Route], requests: [Request], order: 
   proved require every route in routes { route.is_within(capacities.size) }
   proved require every basin, request in requests { request.most == 0 or order.has(basin) }
   proved require order.all_distinct(basin => basin)
+  proved require requests.sum(request => request.excess) <= Int.max_value()
+  claim result.room.all(left => left >= -Int.max_value())
   claim result.releases.size == requests.size and result.room.size == capacities.size
   claim every basin, request in requests { result.releases[basin] <= request.most }
   claim every stretch, capacity in capacities { load(routes, result.releases, stretch) <= capacity }
@@ -140,6 +142,9 @@ pub fn share(capacities: [Volume], routes: [Route], requests: [Request], order: 
 fn Shares.book_spills(edit self, routes: [Route], requests: [Request]) {
   proved require routes.size == requests.size and routes.size == @releases.size
   proved require every route in routes { route.is_within(@room.size) }
+  proved require @room.all(left => left >= 0)
+  proved require requests.sum(request => request.excess) <= Int.max_value()
+  claim @room.all(left => left >= -Int.max_value())
   claim @releases == old @releases and @room.size == (old @room).size
   claim every stretch, room in @room {
     room == (old @room)[stretch] - load(routes, spills(requests, @releases), stretch)
@@ -148,11 +153,13 @@ fn Shares.book_spills(edit self, routes: [Route], requests: [Request]) {
 
   for basin, request in requests {
     invariant @room.size == (old @room).size
+    invariant every left in @room { left >= -requests[..basin].sum(done => done.excess) }
     invariant every stretch, room in @room {
       room == (old @room)[stretch] - load(routes[..basin], spills(requests, @releases), stretch)
         and room <= (old @room)[stretch]
     }
 
+    prove requests[..basin].sum(done => done.excess) + request.excess <= Int.max_value()
     book(edit @room, routes[basin], max(request.excess - @releases[basin], 0))
   }
 }
@@ -207,6 +214,8 @@ fn room_for(room: [Int], route: Route, wanted: Int) -> Volume {
 
 fn book(edit room: List<Int>, route: Route, volume: Volume) {
   proved require route.is_within(room.size)
+  proved require volume == 0
+    or every stretch in route.stretches { room[stretch] - volume >= -Int.max_value() }
   claim room.size == (old room).size
   claim every stretch, left in room {
     left == (old room)[stretch] - if route.stretches.has(stretch) { volume } else { 0 }

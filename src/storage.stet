@@ -48,3 +48,13 @@ pub proof fn no_water_is_lost(basin: Basin, steps: [Step]) {
 
   if steps.size > 0 { no_water_is_lost(basin, steps[..steps.size - 1]) }
 }
+
+pub proof fn holds_no_more_than_came(basin: Basin, steps: [Step]) {
+  require is_sound(basin, steps)
+  claim stored(basin, steps) + basin.inflow[steps.size..].sum()
+    <= basin.storage + basin.inflow.sum()
+  claim stored(basin, steps) + (basin.inflow.get(steps.size) else 0)
+    <= basin.storage + basin.inflow.sum()
+
+  no_water_is_lost(basin, steps)
+}

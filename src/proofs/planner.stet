@@ -217,3 +217,35 @@ spec fn is_from_another_wave(district: District, wave: Int, flood: Flood) -> Boo
     flood.stretch != stretch.name or flood.hour + district.hours_to_mouth[index] != wave
   }
 }
+
+spec fn can_release(basin: Basin, steps: [Step], release: Int) -> Bool {
+  release <= basin.outlet_limit
+    and release
+      <= (steps.last()?.storage else basin.storage) + (basin.inflow.get(steps.size) else 0)
+}
+
+proof fn each_basin_fits(district: District) {
+  claim every basin in district.basins { basin.storage + basin.inflow.sum() <= Int.max_value() }
+
+  prove every basin in district.basins { basin.inflow.sum() >= 0 }
+}
+
+// A wave can't spill more than all the water that there is.
+proof fn excesses_fit(district: District, schedules: [Schedule], wave: Int, requests: [Request]) {
+  require is_planned_until(district, schedules, wave), requests.size == schedules.size
+  require every index, request in requests {
+    is_true_request(district, index, schedules[index].steps, wave, request)
+  }
+
+  claim requests.sum(request => request.excess) <= Int.max_value()
+
+  prove every index, basin in district.basins {
+    requests[index].excess <= basin.storage + basin.inflow.sum()
+  } by {
+    storage.holds_no_more_than_came(basin, schedules[index].steps)
+  }
+
+  prove every count in 0..=requests.size {
+    requests[..count].sum(request => request.excess) <= total_water(district.basins[..count])
+  }
+}
