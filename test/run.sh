@@ -18,7 +18,8 @@ expect_text() {
   grep -qF -- "$2" "$1" || { echo "expected '$2' in $1, but got: $(cat "$1")"; exit 1; }
 }
 
-expect_exit 0 "$PROGRAM" "$(dirname "$0")/../examples/mill-creek.json"
+example=$(dirname "$0")/../examples/mill-creek.json
+expect_exit 0 "$PROGRAM" "$example"
 expect_text out '   6  Cedar      45'
 
 echo '{' > broken
@@ -26,6 +27,13 @@ expect_exit 1 "$PROGRAM" broken
 
 expect_exit 2 "$PROGRAM" missing
 expect_text err 'no such file or folder'
+
+expect_exit 2 "$PROGRAM" --jason "$example"
+expect_text err --jason
+
+# A plan that was cut short mustn't pass for a whole one.
+expect_exit 3 sh -c '"$0" "$1" > /dev/full' "$PROGRAM" "$example"
+expect_text err 'the output is incomplete'
 
 expect_exit 0 "$PROGRAM" --help
 expect_text out usage
