@@ -134,14 +134,12 @@ pub fn District.new(take scenario: Scenario) -> District {
   var hours_to_mouth = List<Hours>()
   for first in 0..stretches.size {
     invariant hours_to_mouth.size == first
-    invariant every done, hours_left in hours_to_mouth { takes(stretches, next, done, hours_left) }
     invariant every done in stretches[..first] {
       drains_within(stretches, done.name, Int.max_value())
     }
 
     proof drains_by_position(stretches, next, first, Int.max_value())
     route = trace_route(stretches, next, first, 0)
-    proof takes_its_path(stretches, next, route.stretches)
     hours_to_mouth.push(route.hours)
   }
 
@@ -202,7 +200,6 @@ fn check_basins(basins: [Basin], hours: Size) {
 
   var names = Set<Text>(), water = 0
   for index, basin in basins {
-    invariant water == total_water(basins[..index])
     invariant every name in names {
       any done in basins[..index] { done.name == name }
     }
@@ -213,7 +210,6 @@ fn check_basins(basins: [Basin], hours: Size) {
       fail Problem.uneven_forecast(basin.name, basin.inflow.size, hours)
     }
 
-    proof water_so_far(basins, index)
     water = water.checked_add(basin.storage) else fail Problem.too_much_water
     for hour, inflow in basin.inflow {
       invariant water == total_water(basins[..index]) + basin.storage + basin.inflow[..hour].sum()
@@ -277,9 +273,6 @@ fn trace_route(stretches: [Stretch], next: [Size?], first: Size, lead_hours: Hou
   loop {
     decreases is_passed.count(is_done => not is_done)
     invariant hours == lead_hours + hours_along(stretches, path)
-    invariant every at, stretch in path {
-      stretch < next.size and next[stretch] == some(path.get(at + 1) else current)
-    }
 
     invariant (path.first() else current) == first
     invariant every stretch, is_done in is_passed { is_done == path.has(stretch) }

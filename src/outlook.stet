@@ -37,7 +37,6 @@ pub fn Outlook.new(basin: Basin, clearances: [Volume]) -> Outlook {
   var inflow_before: List<Volume> = [0], total: Volume = 0
   for hour, inflow in basin.inflow {
     invariant inflow_before.size == hour + 1 and total == basin.inflow[..hour].sum()
-    invariant every done, before in inflow_before { before == basin.inflow[..done].sum() }
 
     total += inflow
     inflow_before.push(total)
@@ -104,7 +103,6 @@ pub fn Outlook.request(self, hour: Size, on_hand: Volume) -> Request {
     if level <= @capacity { unsafe_water_spills(@basin, @clearances, hour + 1, level) }
   }
 
-  proof totals_rise(@basin, @inflow_before)
   Request {
     excess: max(on_hand - @capacity, 0),
     due: max(on_hand - @safe_levels[hour], 0),

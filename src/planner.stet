@@ -237,7 +237,6 @@ fn record_wave(district: District, wave: Int, releases: [Volume], edit schedules
     }
 
     if release_hour(district, index, wave) is none { continue }
-    proof each_basin_fits(district)
     proof storage.holds_no_more_than_came(basin, schedules[index].steps)
     storage.record_hour(basin, edit schedules[index].steps, releases[index])
   }
@@ -252,14 +251,6 @@ fn add_floods(district: District, wave: Int, room: [Int], edit floods: List<Floo
   claim floods.all_distinct(flood => (flood.hour, flood.stretch))
 
   for index, stretch in district.stretches {
-    invariant floods.all_distinct(flood => (flood.hour, flood.stretch))
-    invariant every flood in floods {
-      every later in index..district.stretches.size {
-        flood.stretch != district.stretches[later].name
-          or flood.hour + district.hours_to_mouth[later] != wave
-      }
-    }
-
     if room[index] >= 0 { continue }
     hour = wave - district.hours_to_mouth[index]
     floods.push(Flood { hour, stretch: stretch.name, volume: -room[index] })
@@ -275,7 +266,6 @@ fn spills_in(schedules: [Schedule]) -> List<Spill> {
   for index, schedule in schedules {
     invariant rules.lists_spills(schedules[..index], spills)
     invariant spills.all_distinct(spill => (spill.hour, spill.basin))
-    invariant spills.sum(spill => spill.volume) == rules.total_spill(schedules[..index])
 
     spec earlier = spills
     for hour, step in schedule.steps {

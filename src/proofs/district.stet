@@ -81,8 +81,6 @@ proof fn drains_by_position(stretches: [Stretch], next: [Size?], first: Size, ho
   require stretches.all_distinct(stretch => stretch.name)
   claim drains_within(stretches, stretches[first].name, hours)
     == reaches_mouth(stretches, next, first, hours)
-
-  prove every path: [Size] { leads_to_mouth(stretches, path) == follows(next, path) }
 }
 
 // Any way to the mouth starts with the part that's been traced, and never comes back to it.
@@ -101,7 +99,6 @@ proof fn goes_on_from(stretches: [Stretch], next: [Size?], traced: [Size], curre
   } by {
     starts_with_traced(next, traced, current, path)
     never_returns(next, path)
-    prove path[..traced.size + 1] == traced + [current]
   }
 }
 
@@ -121,16 +118,7 @@ proof fn never_returns(next: [Size?], path: [Size]) {
   claim every later in 0..path.size {
     every earlier in 0..later { path[earlier] != path[later] }
   } by {
+    // From a stretch that came twice, there would be two ways to the mouth, of different lengths.
     paths_agree(next, path[earlier..], path[later..])
   }
-}
-
-proof fn water_so_far(basins: [Basin], index: Size) {
-  require index < basins.size
-  claim total_water(basins[..index]) + basins[index].storage + basins[index].inflow.sum()
-    <= total_water(basins)
-
-  prove every basin in basins { basin.inflow.sum() >= 0 }
-  prove total_water(basins[index + 1..]) >= 0
-  prove total_water(basins) == total_water(basins[..index + 1]) + total_water(basins[index + 1..])
 }

@@ -226,8 +226,6 @@ spec fn can_release(basin: Basin, steps: [Step], release: Int) -> Bool {
 
 proof fn each_basin_fits(district: District) {
   claim every basin in district.basins { basin.storage + basin.inflow.sum() <= Int.max_value() }
-
-  prove every basin in district.basins { basin.inflow.sum() >= 0 }
 }
 
 // A wave can't spill more than all the water that there is.
@@ -239,6 +237,7 @@ proof fn excesses_fit(district: District, schedules: [Schedule], wave: Int, requ
 
   claim requests.sum(request => request.excess) <= Int.max_value()
 
+  // No basin has more on hand than it started with and has been sent.
   prove every index, basin in district.basins {
     requests[index].excess <= basin.storage + basin.inflow.sum()
   } by {

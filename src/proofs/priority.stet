@@ -235,6 +235,7 @@ proof fn spills_are_needed(district: District, schedules: [Schedule]) {
 
   claim rules.no_spill_is_needless(district, schedules)
 
+  // A release is from the first round just when the basin ends its hour full.
   prove every basin, schedule in schedules {
     every hour, step in schedule.steps {
       (rules.place_in_line(district, basin, schedule, hour, step.release).round == 0)
