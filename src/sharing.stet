@@ -192,6 +192,9 @@ fn Shares.serve(edit self, routes: [Route], order: [Size], goals: [Volume]) {
 
     extra = room_for(@room, routes[basin], goals[basin] - @releases[basin])
     book(edit @room, routes[basin], extra)
+
+    // This takes a long search, which a lemma spares later edits of the loop.
+    proof adds_to_load(routes, @releases, basin, extra)
     @releases[basin] += extra
   }
 }

@@ -48,3 +48,12 @@ proof fn round_is_final(
       and went_to_others(routes, requests, order, last.releases, turn, stretch)
   }
 }
+
+proof fn adds_to_load(routes: [Route], releases: [Int], basin: Size, extra: Int) {
+  require releases.size == routes.size, basin < routes.size
+  claim every stretch: Size {
+    load(routes, releases.with_item_at(basin, releases[basin] + extra), stretch)
+      == load(routes, releases, stretch)
+        + if routes[basin].stretches.has(stretch) { extra } else { 0 }
+  }
+}
