@@ -10,6 +10,8 @@
   capacity when they arrive, but nothing is known of the spills that they might meet there. So the
   forecast should run past the storm by the longest travel time.
 - **Can a channel fork?** We assume not. Stretches join, and each leads into at most one other.
+- **Should names that look alike be refused?** Names are compared exactly, so "Alder" and "Alder "
+  are two basins, though the tables show both as Alder. `--json` tells them apart.
 
 ## Rules that must always hold
 1. No water is lost or invented. Each hour, a basin's storage changes by exactly its inflow less its
@@ -18,7 +20,7 @@
 3. A release never makes a flood worse. Where spills overload a stretch, the basins that feed it let
    out only what they couldn't have held anyway.
 4. A basin never releases more than its outlet passes or than it has, and spills only when it's full.
-5. Every overflow, of a basin or of a stretch, is reported with its hour and its volume.
+5. Every overflow, of a basin or of a stretch, is reported once, with its hour and its volume.
 6. Water that would spill goes before water that can stay, and for equally pressing water, the basin
    closest to overflowing gets the room first, however far upstream its rivals are.
 7. No room is wasted. A basin keeps water only if its outlet, or a stretch below it, is full.
@@ -29,5 +31,6 @@
   water can be reported at several stretches.
 - There may be several channels, each with its own mouth. A channel that runs in a circle is refused.
 - A scenario with an unknown field, a blank name or storage above capacity is refused. So is one
-  whose total water, or last hour of arrival, doesn't fit in a signed 64-bit number.
+  in which any of these doesn't fit in a signed 64-bit number: the total water, a stretch's time to
+  the mouth, or a basin's time to the mouth plus the length of the forecast.
 - A scenario with no basins or no hours has an empty plan.

@@ -109,20 +109,46 @@ JSON, and `report.text` writes the tables.
 
 ## What's proved and what's tested
 
-Proved of every plan that `planner.plan` returns:
+Proved of `District`, for every `Scenario`:
+- A scenario is accepted exactly when its parts fit together: names are unique, every `into` names a
+  stretch, every stretch leads to a mouth, the forecasts are equally long, and the total water and
+  the travel times are within the limits in NOTES.md.
+- A district has the scenario's own basins and stretches, and the routes and travel times that their
+  names give.
+
+Proved of `planner.plan`, for every district:
 - Each hour, a basin's storage changes by exactly its inflow less its release and its spill. It stays
   between empty and full, releases no more than its outlet limit, and spills only when it's full.
-- The releases that arrive at a stretch in an hour never add up to more than its capacity then. The
-  routes and travel times that this goes by are those of the scenario.
+- The releases that arrive at a stretch in an hour never add up to more than its capacity then.
 - If spills put a stretch over capacity, any release that arrives with them comes from a basin that
   ends its hour full, so that water would have spilled anyway.
-- Every spill, and every hour in which a stretch is over capacity, is listed with its hour and
-  volume, and all that's listed is one of those.
 - A basin keeps or spills water only when its outlet is at its limit or a stretch below it will be
-  full.
+  full. In that stretch and hour, all that other basins release is ahead of it in the order under
+  "Who goes first".
+- A basin that spills with outlet to spare meets a stretch that's filled by releases, all from basins
+  that end their hour full. So it never gives way to water that could have stayed for that hour.
+- Every spill, and every hour in which a stretch is over capacity, is listed exactly once with its
+  hour and volume, earliest first, and nothing else is listed. The listed spills add up to all that
+  the basins spill.
 
-Only tested: who goes first, that overflows are listed once each and in order, which scenarios are
-refused, reading JSON, and the printed output. Generated plans are audited against all the rules, and
-one for 500 basins over a month against the balance, the capacities and the lists of overflows.
-Indexes and arithmetic are checked at run time where they aren't proved safe, and that planning
-always finishes is only tested.
+Both calls are proved to finish, and never to panic, so no index is out of range and no number
+overflows. The claims are on `District`, `District.new` and `plan`, and their terms are defined in
+src/district.stet, src/storage.stet, src/rules.stet and src/urgency.stet.
+
+The proofs start at a `Scenario` and stop at a `Plan`. They say nothing of time or memory, and don't
+say that the plan has the least possible spill.
+
+Only tested:
+- Reading JSON, which reason a refusal gives, and the command's options and exit codes.
+- The printed tables and `--json`. Every number in the tables is read back and compared with the plan,
+  for generated scenarios and for 500 basins over a month. Both examples above are run, and all that
+  they print is compared with this page.
+- That spills in the same hour are listed in the scenario's order.
+
+Audits that share no code with the planner or its claims also check generated plans against all the
+rules, and the one for 500 basins against the balance, the capacities, who goes first and the lists
+of overflows.
+
+Checked at run time: that no number is negative, no name is blank, no list of capacities is empty and
+no storage is above capacity. `scenario.read` refuses such a value, and code that builds one panics.
+So are the indexes and sums in `report.text`, which needs the plan of the district that it's given.
