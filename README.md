@@ -77,12 +77,12 @@ priority, and not a search for the plan with the least spill.
 
 ## The library
 
-From another module in src/:
+Add it to your project, where DIR is this folder:
+
+    stet add DIR county/drain
 
 ```stet
-import ./district { District }
-import ./planner
-import ./scenario { Basin, Scenario, Stretch }
+import county/drain { Basin, District, Scenario, Stretch }
 
 fn main() {
   creek = Stretch { name: "creek", capacity: [10], travel_hours: 2 }
@@ -96,8 +96,8 @@ fn main() {
     travel_hours: 1,
   }
 
-  // District fails with a district.Problem if the parts don't fit together.
-  plan = planner.plan(District(Scenario { stretches: [creek], basins: [ash] }))
+  // District fails with a drain.Problem if the parts don't fit together.
+  plan = drain.plan(District(Scenario { stretches: [creek], basins: [ash] }))
   for spill in plan.spills {
     Console.print("{spill.basin} spills {spill.volume} in hour {spill.hour}")
   }
