@@ -6,7 +6,7 @@ when the water will arrive, and lists the spills to expect.
 
 ## The command
 
-    stet release -o out/drain
+    stet release
     out/drain examples/mill-creek.json
 
 ```text
@@ -104,8 +104,8 @@ fn main() {
 }
 ```
 
-That prints `Ash spills 9 in hour 1`. A plan also has `schedules` and `floods`. `scenario.read` reads
-JSON, and `report.text` writes the tables.
+That prints `Ash spills 9 in hour 1`. A plan also has `schedules` and `floods`. `drain.read_scenario`
+reads JSON, and `drain.tables` writes the tables. [drain.stet](drain.stet) lists all that you can use.
 
 ## What's proved and what's tested
 
@@ -116,7 +116,7 @@ Proved of `District`, for every `Scenario`:
 - A district has the scenario's own basins and stretches, and the routes and travel times that their
   names give.
 
-Proved of `planner.plan`, for every district:
+Proved of `drain.plan`, for every district:
 - Each hour, a basin's storage changes by exactly its inflow less its release and its spill. It stays
   between empty and full, releases no more than its outlet limit, and spills only when it's full.
 - The releases that arrive at a stretch in an hour never add up to more than its capacity then.
@@ -132,8 +132,8 @@ Proved of `planner.plan`, for every district:
   the basins spill.
 
 Both calls are proved to finish, and never to panic, so no index is out of range and no number
-overflows. The claims are on `District`, `District.new` and `plan`, and their terms are defined in
-src/district.stet, src/storage.stet, src/rules.stet and src/urgency.stet.
+overflows. The claims are on `District`, `District.new` and `planner.plan`, and their terms are
+defined in src/district.stet, src/storage.stet, src/rules.stet and src/urgency.stet.
 
 The proofs start at a `Scenario` and stop at a `Plan`. They say nothing of time or memory, and don't
 say that the plan has the least possible spill.
@@ -150,5 +150,5 @@ rules, and the one for 500 basins against the balance, the capacities, who goes 
 of overflows.
 
 Checked at run time: that no number is negative, no name is blank, no list of capacities is empty and
-no storage is above capacity. `scenario.read` refuses such a value, and code that builds one panics.
-So are the indexes and sums in `report.text`, which needs the plan of the district that it's given.
+no storage is above capacity. `drain.read_scenario` refuses such a value, and code that builds one
+panics. So are the indexes and sums in `drain.tables`, which needs the plan of the district that it's given.

@@ -9,9 +9,9 @@ import ./scenario { Basin, Hours, Name, Scenario, Stretch, Volume }
 pub type District {
   pub readonly stretches: List<Stretch>,
   pub readonly basins: List<Basin>,
-  pub readonly hours: Size,                  // the length of the forecast
-  pub readonly routes: List<Route>,          // for each basin
-  pub readonly hours_to_mouth: List<Hours>,  // from the top of each stretch
+  pub readonly hours: Size,                       // the length of the forecast
+  internal readonly routes: List<Route>,          // for each basin
+  internal readonly hours_to_mouth: List<Hours>,  // from the top of each stretch
 }
   claim @routes.size == @basins.size and @hours_to_mouth.size == @stretches.size
   claim every basin in @basins { basin.inflow.size == @hours }
@@ -117,7 +117,7 @@ pub Problem is Shown {
   }
 }
 
-pub fn District.new(take scenario: Scenario) -> District {
+pub fn District.new(take scenario: Scenario) -> District fails Problem {
   claim terminates
   claim never panics
   claim succeeds == fits_together((old scenario).stretches, (old scenario).basins)
@@ -169,12 +169,12 @@ pub fn District.new(take scenario: Scenario) -> District {
 }
 
 // How long a basin's water takes to reach the top of a stretch on its route.
-pub fn District.travel_hours(self, basin: Size, stretch: Size) -> Int {
+fn District.travel_hours(self, basin: Size, stretch: Size) -> Int {
   @routes[basin].hours - @hours_to_mouth[stretch]
 }
 
 // For each hour, the capacity of the narrowest stretch that a basin's release would meet.
-pub fn District.clearances(self, basin: Size) -> List<Volume> {
+internal fn District.clearances(self, basin: Size) -> List<Volume> {
   proved require basin < @basins.size
   claim result == rules.clearances(self, basin)
 

@@ -29,7 +29,7 @@ pub data Basin {
 
 pub Scenario is Json
 
-pub fn Stretch.capacity_at(self, hour: Int) -> Volume {
+internal fn Stretch.capacity_at(self, hour: Int) -> Volume {
   @capacity[hour.clamp(0, @capacity.size - 1)]
 }
 

@@ -48,8 +48,8 @@ test "damaged input gets a plan or a refusal, and never a panic" (position: u16,
   var input = copy one_basin.bytes
   index = Int(position) % input.size
   if new_byte is some(byte) { input[index] = byte } else { input.truncate(index) }
-  district = District(scenario.read(input)) catch _ { return }
-  expect report.text(district, planner.plan(district)).starts_with("Draft releases\n")
+  district = District(drain.read_scenario(input)) catch _ { return }
+  expect drain.tables(district, drain.plan(district)).starts_with("Draft releases\n")
 }
 
 test "a reader that goes away ends the tool with 141" with scenarios {

@@ -3,13 +3,10 @@
 // Reads a scenario from the named file, or from standard input if there's none, and prints its
 // plan.
 import cli
+import drain { District }
 import io
 import json
 import system
-import ./district { District }
-import ./planner
-import ./report
-import ./scenario
 
 // Drafts hourly releases for flood basins that share a channel, from a scenario in JSON.
 data Options {
@@ -32,9 +29,9 @@ fn report_error(exit_code: u8, message: Str) -> u8 {
 fn main() -> u8 {
   options = cli.read<Options>("drain") catch e { return cli.report(e) }
   input = read_input(options.file) catch e { return report_error(2, "{e}") }
-  district = District(scenario.read(input)) catch e { return report_error(1, "{e}") }
-  plan = planner.plan(district)
-  output = if options.as_json { json.encode(plan) + "\n" } else { report.text(district, plan) }
+  district = District(drain.read_scenario(input)) catch e { return report_error(1, "{e}") }
+  plan = drain.plan(district)
+  output = if options.as_json { json.encode(plan) + "\n" } else { drain.tables(district, plan) }
   io.with_stdout(print => print(output)) catch e {
     return report_error(3, "the output is incomplete: {e}")
   }
