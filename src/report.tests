@@ -1,3 +1,5 @@
+import sim
+import tasks
 import ./samples { Scale, basin, random_scenario, stretch }
 import ./scenario { Basin, Scenario }
 
@@ -112,4 +114,20 @@ test "any report has its plan's numbers" (seed: u64) { expect_true_report(random
 test "so does one with many basins, many hours and long numbers" {
   scale = Scale { stretches: 12, basins: 30, hours: 120, unit: each(1, 1000, 100_000_000_000_000) }
   for seed in 0..5 { expect_true_report(random_scenario(u64(seed), scale)) }
+}
+
+// The report of a plan that may be another district's, or none if it isn't written.
+fn report_of(valley: District, plan: Plan) -> Text? {
+  sim.allow_panics(1)
+  tasks.isolated(() => text(valley, plan)) catch _ { return none }
+}
+
+test "one basin's spill isn't put down to another, when the plan is another district's" {
+  ash = basin("Ash", 100, [50])
+  birch = basin("Birch", 5, [0])
+  planned = District(Scenario { stretches: [stretch("creek")], basins: [ash, birch] })
+  reordered = District(Scenario { stretches: [stretch("creek")], basins: [birch, ash] })
+  plan = planner.plan(planned)
+  expect report_of(planned, plan) == text(planned, plan)
+  expect report_of(reordered, plan) == none
 }
