@@ -56,11 +56,14 @@ fn table_in(report: Str, title: Str) -> List<List<Text>> {
 
 fn words(line: Str) -> List<Text> { line.words().map(word => Text(word)) }
 
-// Reads every number back from the text, and compares it with the plan and the scenario.
 fn expect_true_report(scenario: Scenario) {
   valley = District(scenario)
   plan = planner.plan(valley)
-  report = text(valley, plan)
+  expect_numbers(text(valley, plan), scenario, plan)
+}
+
+// Reads every number back from the text, and compares it with the plan and the scenario.
+fn expect_numbers(report: Str, scenario: Scenario, plan: Plan) {
   expect report.count("\n\n") == 3
 
   releases = table_in(report, "Draft releases")
@@ -79,6 +82,7 @@ fn expect_true_report(scenario: Scenario) {
     released = releases[1..].sum(row => row[1 + index].to_int() else panic("it was just read"))
     spilled = plan.spills.sum(spill => if spill.basin == basin.name { spill.volume } else { 0 })
     end = basin.storage + inflow - released - spilled
+    expect 0 <= end <= basin.capacity
     balance.push(
       words("{basin.name} {basin.storage} {inflow} {released} {spilled} {end} {basin.capacity}")
     )
@@ -130,4 +134,33 @@ test "one basin's spill isn't put down to another, when the plan is another dist
   plan = planner.plan(planned)
   expect report_of(planned, plan) == text(planned, plan)
   expect report_of(reordered, plan) == none
+}
+
+type Revision = reorder | rename | add_basin | drop_basin | shorten | storage | inflow | capacity
+
+fn revised(take scenario: Scenario, revision: Revision) -> Scenario {
+  edit basins = scenario.basins
+  last = basins.size - 1
+  match revision {
+    :reorder => basins.reverse()
+    :rename => basins[last].name = "other"
+    :add_basin => basins.push(Basin { ..basins[last], name: "other" })
+    :drop_basin => basins.truncate(max(last, 1))
+    :shorten => for edit each_basin in basins { _ = each_basin.inflow.pop() }
+    :storage => basins[last].storage /= 2
+    :inflow => basins[last].inflow.reverse()
+    :capacity => basins[last].capacity = basins[last].storage
+  }
+
+  scenario
+}
+
+test "a report is true of a scenario that was revised after planning, or it isn't written" (
+  seed: u64,
+  revision: Revision,
+) {
+  original = random_scenario(seed)
+  plan = planner.plan(District(original))
+  scenario = revised(original, revision)
+  if report_of(District(scenario), plan) is some(report) { expect_numbers(report, scenario, plan) }
 }
