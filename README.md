@@ -151,4 +151,7 @@ of overflows.
 
 Checked at run time: that no number is negative, no name is blank, no list of capacities is empty and
 no storage is above capacity. `drain.read_scenario` refuses such a value, and code that builds one
-panics. So are the indexes and sums in `drain.tables`, which needs the plan of the district that it's given.
+panics. `drain.tables` panics unless the plan's schedules have the names and inflows of the district's
+basins, stay within their capacities and add up from their starting storage. It doesn't check the
+channel, or the lists of spills and floods, so a plan that you've edited has none of the guarantees
+above.

@@ -43,5 +43,6 @@ pub fn plan(district: District) -> Plan {
   planner.plan(district)
 }
 
-// Writes a district's plan as tables for people to read.
+// Writes a district's plan as tables for people to read. It panics if the plan's schedules don't
+// account for the water of this district's basins.
 pub fn tables(district: District, draft: Plan) -> Text { report.text(district, draft) }

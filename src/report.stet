@@ -2,10 +2,15 @@
 
 import unicode
 import ./district { District }
-import ./planner { Plan }
+import ./planner { Plan, Schedule }
+import ./scenario { Basin }
 import ./storage
 
 pub fn text(district: District, plan: Plan) -> Text {
+  // The tables put the district's numbers beside the plan's, and would look right if they differed.
+  require plan.schedules.size == district.basins.size
+  require every index, basin in district.basins { is_schedule_for(basin, plan.schedules[index]) }
+
   spills = plan.spills.map(spill => overflow_row(spill.hour, spill.basin, spill.volume))
   floods = plan.floods.map(flood => overflow_row(flood.hour, flood.stretch, flood.volume))
   sections: List<Text> = [
@@ -15,6 +20,16 @@ pub fn text(district: District, plan: Plan) -> Text {
     overflow_section("Stretches that spills put over capacity", "Stretch", floods),
   ]
   sections.join("\n")
+}
+
+// Whether a schedule accounts for this basin's water, and not another's.
+fn is_schedule_for(basin: Basin, schedule: Schedule) -> Bool {
+  steps = schedule.steps
+  schedule.basin == basin.name
+    and steps.map(step => step.inflow) == basin.inflow
+    and steps.all(step => step.storage <= basin.capacity)
+    and basin.storage + basin.inflow.sum()
+      == steps.sum(step => step.release + step.spill) + storage.stored(basin, steps)
 }
 
 fn release_table(district: District, plan: Plan) -> Text {
