@@ -38,7 +38,8 @@ Hour  Stretch     Volume
 
 With no file it reads standard input, and `--json` prints the whole plan, with each hour's storage.
 It exits with 0 for any plan, even one with spills, with 1 for a scenario that it refuses, with 2 for
-a wrong option or a file that it can't read, and with 3 if it can't write the plan.
+a wrong option or a file that it can't read, and with 3 if it can't write the plan. If the reader of
+a pipe goes away, it exits with 141.
 
 ## A scenario
 
@@ -71,9 +72,10 @@ advantage. Room is granted in four rounds, for:
 3. Other water that has to go at some time, to make room for the forecast.
 4. The rest, until the basin is empty.
 
-In each round, the basin that would overflow soonest with its gate shut goes first. Next to decide is
-the least room at the end of the forecast, and then the order in the scenario. This is a rule of
-priority, and not a search for the plan with the least spill.
+In each round, the basin with the fewest hours to overflowing with its gate shut goes first. Each
+counts from the hour of its own release, which is earlier for a distant basin. Next to decide is the
+least room at the end of the forecast, and then the order in the scenario. This is a rule of priority,
+and not a search for the plan with the least spill, so a plan can spill where another wouldn't.
 
 ## The library
 
