@@ -119,6 +119,19 @@ test "the most urgent basin takes only what it needs while another has a storm t
   expect drained.spills == []
 }
 
+// This is the example in NOTES.md's question about the least spill.
+test "the order of urgency can spill water that another plan would hold" {
+  basins = [
+    basin("Ash", 100, [0, 10, 0, 0]),
+    basin("Birch", 100, [0, 20, 0, 0]),
+    basin("Cedar", 100, [0, 10, 0, 20]),
+  ]
+  wet = plan_for([stretch("creek", [20])], basins)
+  expect wet.releases() == [[0, 0, 0, 20], [0, 20, 0, 0], [20, 0, 20, 0]]
+  expect wet.spills == [Spill { hour: 1, basin: "Ash", volume: 10 }]
+  expect wet.floods == [Flood { hour: 1, stretch: "creek", volume: 10 }]
+}
+
 table Extreme | value: Volume {
   zero        | 0
   one         | 1
