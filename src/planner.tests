@@ -44,8 +44,8 @@ test "a distant basin can't take the room that a near and urgent one will need" 
 test "hours to overflowing are counted from each basin's own release" {
   // In the creek's hour 2, Near has two hours left, and Far had three when it would have released.
   basins = [
-    basin("Far", 100, [0, 0, 0, 10, 0], travel_hours: 2),
-    basin("Near", 100, [0, 0, 0, 0, 10]),
+    basin("Far", 100, [0, 0, 0, 10, 0], outlet_limit: 10, travel_hours: 2),
+    basin("Near", 100, [0, 0, 0, 0, 10], outlet_limit: 10),
   ]
   expect plan_for([stretch("creek", [0, 0, 10, 30])], basins).releases()
     == [[0, 10, 10, 10, 10], [0, 0, 10, 10, 10]]
